@@ -1,0 +1,16 @@
+# Notes
+
+## Open questions
+SPEC.md leaves these open. Each says what the package does today.
+- **What format is the archive in?** CSV files that give refractivity by height. Working refractivity out from pressure, temperature and humidity is left to whoever fills the archive.
+- **What about a sounding that has no gradient,** such as one that stops below a kilometer? It can be neither a k nor ducting, so it fails the read. A caller can ask to go on without it, and is then told of each one.
+- **Is a thin duct ducting?** Only the gradient over the whole lowest kilometer counts. A trapping layer inside it isn't reported if that gradient is above the threshold.
+- **Which threshold, seasons and percentiles?** The threshold is -157 N-units per km. Seasons are December to February and so on, with all years pooled. The percentiles are the k that's reached in 99.9%, 99%, 90%, 50% and 10% of profiles.
+
+## Rules that must always hold
+1. Every profile is reported either with a positive, finite k or as ducting, and never both.
+2. A gradient at or past the trapping threshold is always ducting, and no other is.
+3. A season's percentiles come only from that season's profiles that aren't ducting.
+4. A season's report says how many profiles were left out as ducting, and none goes missing or counts twice.
+5. I'm never told that the beam bends more than it does. Rounding and percentiles err toward a lower k, which asks for more clearance.
+6. The package reads nothing outside the folder that I gave it.
