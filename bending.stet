@@ -1,6 +1,6 @@
 // From a refractivity gradient to a k-factor, or to ducting.
 //
-// The numbers are exact decimals. In floats, 350.1 - 193.1 isn't 157, so a profile that's right on
+// The numbers are exact decimals. In floats, 350.4 - 193.4 isn't 157, so a profile that's right on
 // the trapping threshold could come out with an enormous k.
 
 part of refractivity

@@ -5,4 +5,4 @@ pub module
 
 must only panic explicitly
 
-part bending
+part bending, gradient

@@ -1,0 +1,123 @@
+// From the levels of one sounding to its gradient over the lowest kilometer.
+
+part of refractivity
+
+pub type Meters = Decimal(3)
+pub type NUnits = Decimal(3)
+
+// These ranges hold all that a balloon can measure, from below the Dead Sea to above the highest
+// flight, and from a vacuum to saturated air at 45 °C. They're here to refuse the marks that
+// archives use for a missing value, such as -9999 and 999.9, which would pass for a duct or a very
+// low k.
+pub type Height = Meters where -500 <= it <= 60_000
+pub type Refractivity = NUnits where 0 <= it <= 600
+
+pub data Level { height: Height, refractivity: Refractivity }
+
+// Why a sounding has no gradient. A conflict is two different refractivities at one height.
+pub type Flaw = too_shallow | conflict(Height)
+
+Flaw is Shown {
+  fn text(self) -> Text {
+    match self {
+      :too_shallow => "it doesn't reach a kilometer above its lowest level"
+      :conflict(height) => "it has two refractivities at {height.text().without_trailing_zeros()} m"
+    }
+  }
+}
+
+const kilometer: Meters = 1000
+
+// Returns the change in refractivity from the lowest level to one kilometer above it, where it's
+// interpolated between the nearest levels. They may be in any order.
+//
+// The result is rounded up, so it reaches the trapping threshold exactly when the true value does.
+pub fn gradient_of(levels: [Level]) -> Gradient fails Flaw uses nothing {
+  claim (fails :too_shallow) == not spans_a_kilometer(levels)
+  claim if fails :conflict(height) {
+    any a in levels {
+      any b in levels { a.height == height and b.height == height and a != b }
+    }
+  }
+
+  claim if succeeds {
+    every ground in levels {
+      every below in levels {
+        every above in levels {
+          if are_the_levels_to_use(levels, ground, below, above) {
+            is_gradient_rounded_up(result, ground, below, above)
+          }
+        }
+      }
+    }
+  }
+
+  ground = levels.min_by(level => level.height) else fail Flaw.too_shallow
+  top = ground.height + kilometer
+  above = levels.filter(level => level.height >= top).min_by(level => level.height)
+    else fail Flaw.too_shallow
+
+  below = levels.filter(level => level.height <= top).max_by(level => level.height)
+    else panic("the ground is below the top")
+
+  // A conflict at any other height can't change the answer.
+  check_no_conflict(levels, ground)
+  check_no_conflict(levels, below)
+  check_no_conflict(levels, above)
+  NUnitsPerKm.units(refractivity_at(top, below, above).units - ground.refractivity.units)
+}
+
+fn check_no_conflict(levels: [Level], used: Level) {
+  if levels.any(level => level.height == used.height and level.refractivity != used.refractivity) {
+    fail Flaw.conflict(used.height)
+  }
+}
+
+// Interpolates along a straight line, and rounds up.
+fn refractivity_at(height: Meters, below: Level, above: Level) -> Refractivity {
+  require below.height <= height <= above.height
+
+  if height == below.height { return below.refractivity }
+  change = (above.refractivity - below.refractivity).units
+  share = (change * (height - below.height).units).ceil_div((above.height - below.height).units)
+  below.refractivity + NUnits.units(share)
+}
+
+// The claims above are written in these terms. They count in thousandths, so a kilometer is
+// 1,000,000.
+
+spec fn spans_a_kilometer(levels: [Level]) -> Bool {
+  any low in levels {
+    any high in levels { high.height.units - low.height.units >= 1_000_000 }
+  }
+}
+
+// No level is under `ground`, and `below` and `above` are the nearest to a kilometer over it.
+spec fn are_the_levels_to_use(levels: [Level], ground: Level, below: Level, above: Level) -> Bool {
+  top = ground.height.units + 1_000_000
+  below.height.units <= top <= above.height.units and every level in levels {
+    level.height >= ground.height
+      and (level.height <= below.height or level.height.units > top)
+      and (level.height >= above.height or level.height.units < top)
+  }
+}
+
+// The exact gradient is the fraction `change / gap`.
+spec fn is_gradient_rounded_up(
+  gradient: Gradient,
+  ground: Level,
+  below: Level,
+  above: Level,
+) -> Bool {
+  top = ground.height.units + 1_000_000
+  gap = above.height.units - below.height.units
+  if gap == 0 {
+    return gradient.units == above.refractivity.units - ground.refractivity.units
+  }
+
+  change = below.refractivity.units * (above.height.units - top)
+    + above.refractivity.units * (top - below.height.units)
+    - ground.refractivity.units * gap
+
+  (gradient.units - 1) * gap < change <= gradient.units * gap
+}
