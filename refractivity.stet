@@ -5,4 +5,6 @@ pub module
 
 must only panic explicitly
 
-part bending, gradient
+import time
+
+part bending, gradient, seasons

@@ -1,0 +1,69 @@
+// From a station's profiles to a report on each season.
+
+part of refractivity
+
+// One sounding, reduced to what a planner needs of it.
+pub data Profile { time: Moment, gradient: Gradient }
+
+pub fn Profile.bending(self) -> Bending uses nothing {
+  claim (result is :ducting) == (@gradient <= -157)
+
+  bending_of(@gradient)
+}
+
+// Seasons are named by their months, since July is summer at only some stations.
+pub table Season | label: Str {
+  dec_to_feb     | "Dec-Feb"
+  mar_to_may     | "Mar-May"
+  jun_to_aug     | "Jun-Aug"
+  sep_to_nov     | "Sep-Nov"
+}
+
+// Goes by the date in UTC.
+pub fn Profile.season(self) -> Season uses nothing {
+  claim Int(result) == time.date(@time).month % 12 / 3
+
+  match time.date(@time).month {
+    12 | 1 | 2 => :dec_to_feb
+    3..=5 => :mar_to_may
+    6..=8 => :jun_to_aug
+    9..=11 => :sep_to_nov
+  }
+}
+
+// `k_factors` has the k of each profile that isn't ducting, lowest first. `ducting_count` is the
+// number that were left out.
+pub type SeasonReport {
+  pub readonly season: Season,
+  pub readonly k_factors: List<KFactor>,
+  pub readonly ducting_count: Size,
+}
+  claim @k_factors.is_sorted()
+
+// Reports on the profiles that fall in this season, whatever their year.
+pub fn summarize(profiles: [Profile], season: Season) -> SeasonReport uses nothing {
+  spec in_season = profiles.filter(profile => profile.season() == season)
+
+  claim result.season == season
+  claim result.ducting_count == in_season.count(profile => profile.gradient <= -157)
+  claim is_permutation(
+    result.k_factors,
+    in_season.filter_map(profile => profile.bending().k_factor()),
+  )
+  claim result.k_factors.size + result.ducting_count == in_season.size
+
+  var k_factors = List<KFactor>(), ducting_count = 0
+  for profile in profiles.filter(profile => profile.season() == season) {
+    match profile.bending() {
+      :k(k) => k_factors.push(k)
+      :ducting => ducting_count += 1
+    }
+  }
+
+  k_factors.sort()
+  SeasonReport { season, k_factors, ducting_count }
+}
+
+spec fn Bending.k_factor(self) -> KFactor? {
+  if self is :k(k) { k } else { none }
+}

@@ -1,0 +1,40 @@
+fn profile_on(date: Str, gradient: Gradient) -> Profile {
+  Profile { time: time.parse("{date}T12:00:00Z") else panic("that's a date"), gradient }
+}
+
+test "a season changes at midnight UTC" {
+  (when, season) = each(
+    ("2024-02-29T23:59:59Z", Season.dec_to_feb),
+    ("2024-03-01T00:00:00Z", Season.mar_to_may),
+    ("2024-03-01T00:30:00+01:00", Season.dec_to_feb),
+    ("1969-11-30T23:59:59.9Z", Season.sep_to_nov),
+    ("9999-12-31T23:59:59Z", Season.dec_to_feb),
+  )
+
+  expect Profile { time: time.parse(when) else panic("that's a time"), gradient: 0 }.season()
+    == season
+}
+
+test "each month is in its season" {
+  seasons = List.filled_by(12, i => profile_on("2025-{(i + 1).zero_pad(2)}-15", 0).season())
+  expect seasons.map(season => Int(season)) == [0, 0, 1, 1, 1, 2, 2, 2, 3, 3, 3, 0]
+}
+
+test "a report pools the years, and leaves out ducting and other seasons" {
+  profiles = [
+    profile_on("2023-07-01", -78.5),
+    profile_on("2024-06-01", -157),
+    profile_on("2024-08-31", 0),
+    profile_on("2024-09-01", -40),
+    profile_on("2024-09-02", -300),
+    profile_on("2025-07-01", -200),
+  ]
+
+  report = summarize(profiles, :jun_to_aug)
+  expect report.k_factors == [1, 2] and report.ducting_count == 2
+}
+
+test "every profile is in exactly one season's report" (profiles: List<Profile>) {
+  reports = Season.all.map(season => summarize(profiles, season))
+  expect reports.sum(report => report.k_factors.size + report.ducting_count) == profiles.size
+}
