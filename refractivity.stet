@@ -7,4 +7,4 @@ must only panic explicitly
 
 import time
 
-part bending, gradient, seasons
+part bending, gradient, seasons, percentiles

@@ -40,6 +40,15 @@ pub type SeasonReport {
 }
   claim @k_factors.is_sorted()
 
+SeasonReport is Shown {
+  fn text(self) -> Text {
+    counts = "{@season.label}: {@k_factors.size} used, {@ducting_count} left out as ducting"
+    k = @percentiles() else return "{counts}; no k"
+    "{counts}; k at 99.9% {k.exceeded_99_9}, 99% {k.exceeded_99}, 90% {k.exceeded_90}, "
+      + "50% {k.median}, 10% {k.exceeded_10}"
+  }
+}
+
 // Reports on the profiles that fall in this season, whatever their year.
 pub fn summarize(profiles: [Profile], season: Season) -> SeasonReport uses nothing {
   spec in_season = profiles.filter(profile => profile.season() == season)
