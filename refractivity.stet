@@ -5,6 +5,7 @@ pub module
 
 must only panic explicitly
 
+import csv
 import time
 
-part bending, gradient, seasons, percentiles
+part bending, gradient, seasons, percentiles, soundings

@@ -1,0 +1,78 @@
+// From the text of CSV files to the levels of each sounding.
+
+part of refractivity
+
+pub table Column | holds: Str {
+  station        | "a name"
+  time           | "a time such as 2025-07-01T12:00:00Z"
+  height_m       | "a number from -500 to 60000"
+  refractivity   | "a number from 0 to 600"
+}
+
+// `file` is relative to the archive's folder.
+pub data BadFile { file: Text, line: Size, fault: Fault }
+
+pub type Fault = not_csv(csv.ErrorKind) | missing_column(Column) | bad_cell(Column)
+
+BadFile is Shown {
+  fn text(self) -> Text {
+    reason = match @fault {
+      :not_csv(kind) => "{kind.message()}"
+      :missing_column(column) => "there's no column called {column.name}"
+      :bad_cell(column) => "{column.name} has to be {column.holds}"
+    }
+
+    "{@file}, line {@line}: {reason}"
+  }
+}
+
+// Rows with the same station and time are one sounding, whichever files they're in. So files that
+// overlap don't make a sounding count twice.
+type Soundings { by_station: Map<Text, Map<Moment, List<Level>>> = Map() }
+
+fn Soundings.add_file(edit self, file: Str, text: Str) fails BadFile {
+  @add_rows(file, text) catch csv.ParseError(error) {
+    fail BadFile { file, line: error.line, fault: :not_csv(error.kind) }
+  }
+}
+
+fn Soundings.add_rows(edit self, file: Str, text: Str) {
+  var rows = csv.named_reader(text, ',')
+  rows.rename_columns(name => name.trim().lower_ascii())
+  if Column.all.first_where(column => not rows.names.has(column.name)) is some(column) {
+    fail BadFile { file, line: rows.line, fault: :missing_column(column) }
+  }
+
+  while rows.next() {
+    row = read_row(rows) catch column {
+      fail BadFile { file, line: rows.line, fault: :bad_cell(column) }
+    }
+
+    @by_station.get_or_insert(row.station, Map()).get_or_insert(row.time, []).push(row.level)
+  }
+}
+
+type Row { station: Str, time: Moment, level: Level }
+
+// Fails with the first column whose cell is wrong.
+fn read_row(rows: csv.Reader) -> Row fails Column {
+  station = cell(rows, :station)
+  if station.is_empty() { fail Column.station }
+  launched = time.parse(cell(rows, :time)) else fail Column.time
+  height = read_height(cell(rows, :height_m)) else fail Column.height_m
+  refractivity = read_refractivity(cell(rows, :refractivity)) else fail Column.refractivity
+  Row { station, time: launched, level: Level { height, refractivity } }
+}
+
+fn cell(rows: csv.Reader, column: Column) -> Str {
+  (rows.get(column.name) else panic("every row has the header's columns")).trim()
+}
+
+fn read_height(text: Str) -> Height? { Height.of(try read_rounded<Meters>(text)) }
+
+fn read_refractivity(text: Str) -> Refractivity? { Refractivity.of(try read_rounded<NUnits>(text)) }
+
+// A number that another program worked out often has many more digits than were measured.
+fn read_rounded<D: Decimal>(text: Str) -> D? {
+  D.read(text) else D.from_float(try text.to_float(), :half_up)
+}

@@ -1,0 +1,75 @@
+const header = "station,time,height_m,refractivity\n"
+
+fn soundings_in(text: Str) -> Soundings {
+  var soundings = Soundings {}
+  soundings.add_file("a.csv", text)
+  soundings
+}
+
+fn levels_in(text: Str) -> List<Level> {
+  soundings_in(text).by_station.values().flat_map(by_time => by_time.values().flat_map(l => l))
+}
+
+test "rows are gathered by station and by time, however the time is written" {
+  soundings = soundings_in(
+    header + """
+      A,2025-07-01T12:00:00Z,0,320
+      B,2025-07-01T12:00:00Z,0,310
+      A,2025-07-02T12:00:00Z,0,300
+      A,2025-07-01T14:00:00+02:00,1000,280
+      """
+  )
+
+  sizes = soundings.by_station.map((station, by_time) => (station, by_time.map((_, l) => l.size)))
+  expect "{sizes}" == `[("A", [2, 1]), ("B", [1])]`
+}
+
+test "a spreadsheet's export is read, with its extra columns, spaces and line endings" {
+  text = "\u{feff}Refractivity, note, Time, Station, Height_m\r\n"
+    + "320.5,\"calm, clear\", 2025-07-01 12:00:00Z, A, -12\r\n\r\n"
+
+  expect levels_in(text) == [Level { height: -12, refractivity: 320.5 }]
+}
+
+test "digits past the third place are rounded" {
+  expect levels_in(header + "A,2025-07-01T12:00:00Z,304.80000000000001,3.1523456789e2")
+    == [Level { height: 304.8, refractivity: 315.235 }]
+}
+
+test "any level reads back as it was written" (level: Level) {
+  expect levels_in(header + "A,2025-07-01T12:00:00Z,{level.height},{level.refractivity}") == [level]
+}
+
+test "a bad cell, or a mark for a missing value, is refused with its line and column" {
+  (row, column) = each(
+    (" ,2025-07-01T12:00:00Z,0,320", Column.station),
+    ("A,2025-02-30T12:00:00Z,0,320", Column.time),
+    ("A,2025-07-01T12:00:00,0,320", Column.time),
+    ("A,2025-07-01T12:00:00Z,-999,320", Column.height_m),
+    ("A,2025-07-01T12:00:00Z,99999,320", Column.height_m),
+    ("A,2025-07-01T12:00:00Z,1e400,320", Column.height_m),
+    ("A,2025-07-01T12:00:00Z,0,", Column.refractivity),
+    ("A,2025-07-01T12:00:00Z,0,NaN", Column.refractivity),
+    ("A,2025-07-01T12:00:00Z,0,-9999", Column.refractivity),
+    ("A,2025-07-01T12:00:00Z,0,999.9", Column.refractivity),
+  )
+
+  expect soundings_in("{header}A,2025-07-01T00:00:00Z,0,320\n{row}") fails BadFile(bad)
+    and bad == BadFile { file: "a.csv", line: 3, fault: :bad_cell(column) }
+}
+
+test "a file has to have every column, in every row" {
+  expect soundings_in("") fails BadFile { fault: :missing_column(:station), .. }
+  expect soundings_in("station,time,height_ft,refractivity") fails BadFile(bad)
+    and "{bad}" == "a.csv, line 1: there's no column called height_m"
+
+  expect soundings_in(header + "A,2025-07-01T12:00:00Z,0") fails BadFile {
+    line: 2,
+    fault: :not_csv(:wrong_cell_count),
+    ..,
+  }
+}
+
+test "no text makes the reader panic" (cells: (Text, Text, Text), rest: Text) {
+  _ = soundings_in("{header}{cells.0},2025-07-01T12:00:00Z,{cells.1},{cells.2}\n{rest}") catch _ {}
+}
