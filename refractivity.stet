@@ -6,6 +6,8 @@ pub module
 must only panic explicitly
 
 import csv
+import grants
+import io
 import time
 
-part bending, gradient, seasons, percentiles, soundings
+part bending, gradient, seasons, percentiles, soundings, archive

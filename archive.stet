@@ -1,0 +1,112 @@
+// From the folder that the caller grants to each station's profiles.
+
+part of refractivity
+
+// Each station's profiles, by its name. Stations are in order of name, and profiles in order of
+// time.
+pub type Archive = Map<Text, List<Profile>>
+
+pub data BadSounding { station: Text, time: Moment, flaw: Flaw }
+
+BadSounding is Shown {
+  fn text(self) -> Text {
+    "the sounding from {@station} at {@time} has no gradient: {@flaw}"
+  }
+}
+
+pub type ArchiveError =
+  | unreadable(io.Error)
+  | bad_file(BadFile)
+  | bad_sounding(BadSounding)
+  | no_soundings
+
+ArchiveError is Shown {
+  fn text(self) -> Text {
+    match self {
+      :unreadable(error) => "can't read the archive: {error}"
+      :bad_file(bad) => "{bad}"
+      :bad_sounding(bad) => "{bad}"
+      :no_soundings => "the folder has no .csv file with a sounding in it"
+    }
+  }
+}
+
+// Reads every .csv file in the folder and below it, apart from those with hidden names. It fails if
+// any file or sounding can't be used, since percentiles of the rest could be too hopeful.
+pub fn read_archive(folder: grants.Readable) -> Archive fails ArchiveError uses files.read {
+  claim never uses files except [read_archive_lossy]
+
+  LossyArchive { archive, skipped } = read_archive_lossy(folder)
+  if skipped.first() is some(bad) { fail ArchiveError.bad_sounding(bad) }
+  archive
+}
+
+// Every sounding is in one field or the other. A station with only skipped ones has no profiles.
+pub data LossyArchive { archive: Archive, skipped: List<BadSounding> }
+
+// Like `read_archive`, but goes on without the soundings that have no gradient, such as those whose
+// balloon burst early. A bad file still fails it, since there's no telling which soundings it
+// spoils.
+pub fn read_archive_lossy(folder: grants.Readable) -> LossyArchive fails ArchiveError
+    uses files.read {
+  claim never uses files except [
+    grants.Readable.walk,
+    grants.Readable.list_names,
+    grants.Readable.read_text,
+  ]
+
+  soundings = read_soundings(folder) catch error {
+    match error {
+      io.Error(cause) => fail ArchiveError.unreadable(cause)
+      BadFile(bad) => fail ArchiveError.bad_file(bad)
+    }
+  }
+
+  // That's more likely the wrong folder than a station that has never launched a balloon.
+  if soundings.by_station.is_empty() { fail ArchiveError.no_soundings }
+  soundings.measure()
+}
+
+fn Soundings.measure(self) -> LossyArchive {
+  var archive = Map<Text, List<Profile>>(), skipped = List<BadSounding>()
+  for station in @by_station.keys().sorted() {
+    by_time = @by_station.get(station) else panic("that's one of the keys")
+    var profiles = List<Profile>()
+    for launched in by_time.keys().sorted() {
+      levels = by_time.get(launched) else panic("that's one of the keys")
+      gradient = gradient_of(levels) catch flaw {
+        skipped.push(BadSounding { station, time: launched, flaw })
+        continue
+      }
+
+      profiles.push(Profile { time: launched, gradient })
+    }
+
+    archive[station] = profiles
+  }
+
+  LossyArchive { archive, skipped }
+}
+
+fn read_soundings(folder: grants.Readable) -> Soundings {
+  var soundings = Soundings {}
+  for entry in folder.walk(name => not is_hidden(name)) {
+    if is_hidden(entry.name) or entry.stat.kind is :folder { continue }
+    if entry.name.lower_ascii().ends_with(".csv") {
+      soundings.add_file(entry.name, folder.read_text(entry.name))
+    } else if entry.stat.kind is :link {
+      check_link_stays_inside(folder, entry.name)
+    }
+  }
+
+  soundings
+}
+
+// Such as .git, or the ._name.csv that macOS puts beside a file.
+fn is_hidden(name: Str) -> Bool { name.starts_with(".") or name.contains("/.") }
+
+// A walk doesn't follow links. What an inside link leads to is found under its own name, but one
+// that leads out could be a folder of soundings, which would go missing without a word.
+fn check_link_stays_inside(folder: grants.Readable, link: Str) {
+  _ = folder.list_names(link) catch io.Error { reason: :not_folder, .. } {}
+}

@@ -1,0 +1,155 @@
+import file_details
+import sim
+import system { FakeDisk }
+
+with Fs, Disk, FileInfo, FileControl = FakeDisk.new()
+
+fn put(name: Str, rows: [Str]) {
+  Fs.write_file(name, "station,time,height_m,refractivity\n{rows.join("\n")}")
+}
+
+// A sounding at noon on a day in July 2025.
+fn put_sounding(name: Str, station: Str, day: Int, gradient: Int) {
+  start = "{station},2025-07-{day.zero_pad(2)}T12:00:00Z"
+  put(name, ["{start},0,400", "{start},1000,{400 + gradient}"])
+}
+
+fn read_disk() -> Archive { read_archive(grants.fake_folder().readable) }
+
+fn outline(archive: Archive) -> Text {
+  archive.map((station, profiles) => "{station} {profiles.map(p => p.bending())}").join("; ")
+}
+
+test "every CSV file is read, and the profiles are put in order" {
+  put_sounding("1.csv", "B", 1, 0)
+  put_sounding("2.CSV", "A", 9, -200)
+  put_sounding("old.csv/2025/3.csv", "A", 2, -40)
+  expect outline(read_disk()) == "A [k = 1.341, ducting]; B [k = 1.000]"
+}
+
+test "hidden files and other kinds of file are passed over" {
+  put_sounding("a.csv", "A", 1, 0)
+  Fs.write_file(each("README.md", "._a.csv", "2025/._a.csv", ".git/a.csv"), "\"")
+  expect outline(read_disk()) == "A [k = 1.000]"
+}
+
+test "a sounding that's in two files counts once" {
+  put_sounding("july.csv", "A", 1, 0)
+  put_sounding("year.csv", "A", 1, 0)
+  expect outline(read_disk()) == "A [k = 1.000]"
+}
+
+test "two files that disagree about a sounding are refused" {
+  put_sounding("july.csv", "A", 1, 0)
+  put_sounding("year.csv", "A", 1, -200)
+  expect read_disk() fails ArchiveError(error)
+    and "{error}"
+      == "the sounding from A at 2025-07-01T12:00:00.000Z has no gradient: "
+        + "it has two refractivities at 1000 m"
+}
+
+test "a sounding that stops short fails the read" {
+  put_sounding("a.csv", "A", 1, 0)
+  put("b.csv", ["B,2025-07-01T12:00:00Z,0,320", "B,2025-07-01T12:00:00Z,900,290"])
+  expect read_disk() fails :bad_sounding(bad) and bad.station == "B" and bad.flaw == :too_shallow
+}
+
+test "a bad file is named" {
+  put("2025/a.csv", ["A,2025-07-01T12:00:00Z,0,-9999"])
+  expect read_disk() fails ArchiveError(error)
+    and "{error}" == "2025/a.csv, line 2: refractivity has to be a number from 0 to 600"
+}
+
+test "a file that can't be read fails the read" {
+  put_sounding("a.csv", "A", 1, 0)
+  Fs.write_file("b.csv", [0xff, 0xfe])
+  expect read_disk() fails :unreadable(error) and error.path == "b.csv"
+}
+
+test "a folder with no soundings is refused" {
+  expect read_disk() fails :no_soundings
+  put("a.csv", [])
+  expect read_disk() fails :no_soundings
+}
+
+test "soundings beside the granted folder aren't read" {
+  put_sounding("granted/a.csv", "A", 1, 0)
+  put_sounding("granted-too/b.csv", "B", 1, 0)
+  put_sounding("c.csv", "C", 1, 0)
+  expect outline(read_archive(grants.readable("granted"))) == "A [k = 1.000]"
+}
+
+test "a link out of the folder fails the read, and isn't followed" {
+  put_sounding("granted/a.csv", "A", 1, 0)
+  put_sounding("other/b.csv", "B", 1, 0)
+  link: (Path, Path) = each(
+    ("../other/b.csv", "granted/b.csv"),
+    ("/here/other/b.csv", "granted/b.csv"),
+    ("../other", "granted/2024"),
+  )
+
+  file_details.make_symlink(link.0, link.1)
+  expect read_archive(grants.readable("granted")) fails :unreadable(error)
+    and error.reason == :denied
+}
+
+test "links that stay inside the folder add nothing twice" {
+  put_sounding("2025/a.csv", "A", 1, 0)
+  file_details.make_symlink("2025", "latest")
+  file_details.make_symlink("2025/a.csv", "latest.csv")
+  file_details.make_symlink("2025/a.csv", "latest.txt")
+  expect outline(read_disk()) == "A [k = 1.000]"
+}
+
+test "a failing disk gives a failure or the whole archive, and never a part of it" {
+  put_sounding("a.csv", "A", 1, 0)
+  put_sounding("2025/b.csv", "A", 2, -200)
+  simulate(() => {
+    archive = read_disk() catch :unreadable(_) { return }
+    expect outline(archive) == "A [k = 1.000, ducting]"
+  })
+}
+
+test "a lossy read lists the soundings that it goes on without" {
+  put_sounding("a.csv", "A", 1, 0)
+  put_sounding("b.csv", "A", 2, -40)
+  put_sounding("c.csv", "A", 2, -41)
+  put("d.csv", ["B,2025-07-01T12:00:00Z,0,320"])
+  lossy = read_archive_lossy(grants.fake_folder().readable)
+  expect outline(lossy.archive) == "A [k = 1.000]; B []"
+  expect lossy.skipped.map(bad => bad.station) == ["A", "B"]
+  expect lossy.skipped.map(bad => bad.flaw) == [:conflict(1000), :too_shallow]
+}
+
+test "a lossy read still refuses a bad file" {
+  put_sounding("a.csv", "A", 1, 0)
+  put("b.csv", ["A,2025-07-02T12:00:00Z,0,-9999"])
+  expect read_archive_lossy(grants.fake_folder().readable) fails :bad_file(_)
+}
+
+// There are few of each, so that rows often belong to the same sounding.
+type Few = Int where 0 <= it <= 2
+data SampleRow { file: Few, station: Few, day: Few, height: Few, is_dry: Bool }
+
+test "each sounding is reported or skipped once, however its rows are filed" (
+  first: SampleRow,
+  rest: List<SampleRow>,
+) {
+  rows = [first].list() + rest
+  line_of_each = rows.map(row => {
+    refractivity = (if row.is_dry { 300 } else { 350 }) - row.height * 90
+    "S{row.station},2025-07-0{row.day + 1}T12:00:00Z,{row.height * 700},{refractivity}"
+  })
+
+  put("together/all.csv", line_of_each.reversed().map(line => line[..]))
+  for index, row in rows { put("apart/{row.file}/{index}.csv", [line_of_each[index]]) }
+  apart = read_archive_lossy(grants.readable("apart"))
+  expect apart == read_archive_lossy(grants.readable("together"))
+
+  var found = apart.skipped.map(bad => "{bad.station} {time.date(bad.time).day}")
+  for station, profiles in apart.archive {
+    for profile in profiles { found.push("{station} {time.date(profile.time).day}") }
+  }
+
+  expect found.sorted() == Set.of(rows.map(row => "S{row.station} {row.day + 1}")).keys().sorted()
+}
