@@ -1,0 +1,44 @@
+#!/bin/sh
+# Runs the built demo on real folders: its own, one with links that lead out, and a large one.
+set -e
+work=$(mktemp -d)
+trap 'rm -rf "$work"' EXIT
+stet build demo/main.stet -o "$work/demo"
+
+"$work/demo" demo/soundings | diff - demo/expected.txt
+
+expect_refusal() {
+  status=0
+  "$work/demo" "$work/granted" >"$work/out" 2>"$work/errors" || status=$?
+  test "$status" = 1
+  test ! -s "$work/out"
+  grep -F "$1" "$work/errors"
+}
+
+mkdir "$work/granted" "$work/other"
+cp demo/soundings/harbor.csv "$work/granted"
+sed s/HARBOR/OTHER/ demo/soundings/harbor.csv >"$work/other/other.csv"
+for target in ../other/other.csv "$work/other/other.csv" ../other "$work/other"; do
+  link="$work/granted/$(basename "$target")"
+  ln -s "$target" "$link"
+  expect_refusal "access is denied"
+  rm "$link"
+done
+
+# Nothing writes to this pipe, so reading it would never end.
+mkfifo "$work/granted/pipe.csv"
+expect_refusal pipe.csv
+
+# Fifty years of a station: 33,600 soundings of 30 levels, with a duct on the first of each month.
+mkdir "$work/large"
+awk 'BEGIN {
+  print "station,time,height_m,refractivity"
+  for (year = 1975; year < 2025; year++) for (month = 1; month <= 12; month++)
+    for (day = 1; day <= 28; day++) for (hour = 0; hour <= 12; hour += 12)
+      for (level = 0; level < 30; level++)
+        printf "LONG,%d-%02d-%02dT%02d:00:00Z,%d,%.2f\n", year, month, day, hour, level * 60,
+          400 - level * 0.06 * (day == 1 ? 157 : 30 + day)
+}' >"$work/large/long.csv"
+"$work/demo" "$work/large" >"$work/out"
+report="8100 used, 300 left out as ducting; k at 99.9% 1.256, 99% 1.256, 90% 1.276, 50% 1.401, 10% 1.554"
+test "$(grep -cF "$report" "$work/out")" = 4
