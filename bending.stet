@@ -33,6 +33,7 @@ pub const trapping_threshold: Gradient = -157
 // Returns k = 157 / (157 + gradient), rounded down, or ducting where that wouldn't be positive and
 // finite.
 pub fn bending_of(gradient: Gradient) -> Bending uses nothing {
+  claim never panics
   claim (result is :ducting) == (gradient <= -157)
   claim if result is :k(k) {
     k.units * (157_000 + gradient.units) <= 157_000_000 < (k.units + 1) * (157_000 + gradient.units)

@@ -33,6 +33,7 @@ const kilometer: Meters = 1000
 //
 // The result is rounded up, so it reaches the trapping threshold exactly when the true value does.
 pub fn gradient_of(levels: [Level]) -> Gradient fails Flaw uses nothing {
+  claim never panics
   claim (fails :too_shallow) == not spans_a_kilometer(levels)
   claim if fails :conflict(height) {
     any a in levels {

@@ -9,6 +9,7 @@ pub type Share = Percent where 0 < it <= 100
 // there are no such profiles. It's always a k that was observed, since one that was interpolated
 // would be reached by fewer profiles than the caller asked for.
 pub fn SeasonReport.k_exceeded(self, share: Share) -> KFactor? uses nothing {
+  claim never panics
   claim (result is none) == @k_factors.is_empty()
   claim if result is some(k) { is_percentile(k, @k_factors, share) }
 

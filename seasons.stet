@@ -53,6 +53,7 @@ SeasonReport is Shown {
 pub fn summarize(profiles: [Profile], season: Season) -> SeasonReport uses nothing {
   spec in_season = profiles.filter(profile => profile.season() == season)
 
+  claim never panics
   claim result.season == season
   claim result.ducting_count == in_season.count(profile => profile.gradient <= -157)
   claim is_permutation(
