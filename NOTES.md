@@ -12,5 +12,14 @@ SPEC.md leaves these open. Each says what the package does today.
 2. A gradient at or past the trapping threshold is always ducting, and no other is.
 3. A season's percentiles come only from that season's profiles that aren't ducting.
 4. A season's report says how many profiles were left out as ducting, and none goes missing or counts twice.
-5. I'm never told that the beam bends more than it does. Rounding and percentiles err toward a lower k, which asks for more clearance.
+5. I'm never told that the beam bends more than the archive says, read to three places. Rounding and percentiles err toward a lower k, which asks for more clearance.
 6. The package reads nothing outside the folder that I gave it.
+
+## Other rules
+- A profile's season goes by its date in UTC. A time has to be in RFC 3339 form, with a `Z` or an offset.
+- The top of the kilometer is interpolated between the nearest levels, however far apart they are.
+- A row that's repeated counts once. Two refractivities at one height leave a sounding with no gradient only if that's the ground, or a nearest level to the top of the kilometer.
+- Files and folders whose names start with a dot are passed over. Case doesn't matter in `.csv` or in a column's name, but it does in a station's. Spaces around a cell are ignored.
+- A link that leads out of the folder, or to nothing, fails the read.
+- A folder with no soundings fails the read. So does a bad or unreadable file, even if the read is lossy.
+- Stations come in order of name, and profiles in order of time. A skipped sounding is in no season's counts.
