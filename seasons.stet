@@ -58,7 +58,7 @@ pub fn summarize(profiles: [Profile], season: Season) -> SeasonReport uses nothi
   claim result.ducting_count == in_season.count(profile => profile.gradient <= -157)
   claim is_permutation(
     result.k_factors,
-    in_season.filter_map(profile => profile.bending().k_factor()),
+    in_season.filter_map(profile => bending_of(profile.gradient).k_factor()),
   )
   claim result.k_factors.size + result.ducting_count == in_season.size
 
