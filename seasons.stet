@@ -8,6 +8,9 @@ pub data Profile { time: Moment, gradient: Gradient }
 pub fn Profile.bending(self) -> Bending uses nothing {
   claim (result is :ducting) == (@gradient <= -157)
 
+  // The claims of `summarize` get each k from here, so this ties them to the formula.
+  claim result == bending_of(@gradient)
+
   bending_of(@gradient)
 }
 
@@ -58,7 +61,7 @@ pub fn summarize(profiles: [Profile], season: Season) -> SeasonReport uses nothi
   claim result.ducting_count == in_season.count(profile => profile.gradient <= -157)
   claim is_permutation(
     result.k_factors,
-    in_season.filter_map(profile => bending_of(profile.gradient).k_factor()),
+    in_season.filter_map(profile => profile.bending().k_factor()),
   )
   claim result.k_factors.size + result.ducting_count == in_season.size
 
