@@ -36,6 +36,45 @@ test "digits past the third place are rounded" {
     == [Level { height: 304.8, refractivity: 315.235 }]
 }
 
+test "a number goes to the nearest thousandth, and a tie goes away from zero" {
+  (text, height): (Str, Height) = each(
+    ("12.3451", 12.345),
+    ("12.34549", 12.345),
+    ("12.3445", 12.345),
+    ("12.3455", 12.346),
+    ("12.3459", 12.346),
+    ("-12.3451", -12.345),
+    ("-12.3445", -12.345),
+    ("-12.3459", -12.346),
+  )
+
+  expect levels_in(header + "A,2025-07-01T12:00:00Z,{text},{text.trim_prefix("-")}")
+    == [Level { height, refractivity: NUnits.units(height.units.abs()) }]
+}
+
+test "a cell may be right on a limit, or round to one" {
+  (cells, level) = each(
+    ("-500,0", Level { height: -500, refractivity: 0 }),
+    ("-500.0004,-0.0004", Level { height: -500, refractivity: 0 }),
+    ("60000,600", Level { height: 60_000, refractivity: 600 }),
+    ("60000.0004,600.0004", Level { height: 60_000, refractivity: 600 }),
+  )
+
+  expect levels_in(header + "A,2025-07-01T12:00:00Z,{cells}") == [level]
+}
+
+test "a cell that's a thousandth past a limit is refused, and the message gives the limits" {
+  (cells, reason) = each(
+    ("-500.001,320", "height_m has to be a number from -500 to 60000"),
+    ("60000.001,320", "height_m has to be a number from -500 to 60000"),
+    ("0,-0.001", "refractivity has to be a number from 0 to 600"),
+    ("0,600.001", "refractivity has to be a number from 0 to 600"),
+  )
+
+  expect soundings_in(header + "A,2025-07-01T12:00:00Z,{cells}") fails BadFile(bad)
+    and "{bad}" == "a.csv, line 2: {reason}"
+}
+
 test "any level reads back as it was written" (level: Level) {
   expect levels_in(header + "A,2025-07-01T12:00:00Z,{level.height},{level.refractivity}") == [level]
 }
