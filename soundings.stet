@@ -74,5 +74,22 @@ fn read_refractivity(text: Str) -> Refractivity? { Refractivity.of(try read_roun
 
 // A number that another program worked out often has many more digits than were measured.
 fn read_rounded<D: Decimal>(text: Str) -> D? {
-  D.read(text) else D.from_float(try text.to_float(), :half_up)
+  D.read(text) else D.from_float(try to_float_truncated(text), :half_up)
 }
+
+// Drops the digits that a float can't hold. Otherwise a number would be rounded twice, and
+// 315.23449999999997 would become 315.2345 and then 315.235.
+fn to_float_truncated(text: Str) -> F64? {
+  excess = text.skip(0, sign_and_zeros) + digits_in_a_float
+  if excess >= text.size { return text.to_float() }
+  var bytes = copy text.bytes
+  for edit byte in bytes[excess..max(excess, text.find_in(exponent_marks) else text.size)] {
+    if byte.is_digit() { byte = '0' }
+  }
+
+  bytes.to_float()
+}
+
+const digits_in_a_float = 15
+const sign_and_zeros = ascii_set("+-0.")
+const exponent_marks = ascii_set("eE")

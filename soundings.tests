@@ -52,6 +52,36 @@ test "a number goes to the nearest thousandth, and a tie goes away from zero" {
     == [Level { height, refractivity: NUnits.units(height.units.abs()) }]
 }
 
+test "a long number just short of a tie isn't rounded as one" {
+  text = each(
+    "315.23449999999997",
+    "3.152344999999999686e+02",
+    "31523449999999997E-14",
+    "0000000000000000315.234499999999999999",
+  )
+  expect levels_in(header + "A,2025-07-01T12:00:00Z,-{text},{text}")
+    == [Level { height: -315.234, refractivity: 315.234 }]
+}
+
+type Digit = Int where 0 <= it <= 9
+type WholeMeters = Int where 0 <= it < 59_999
+type Thousandths = Int where 0 <= it <= 999
+
+test "only the fourth place decides how a number is rounded, however it's written" (
+  whole: WholeMeters,
+  part: Thousandths,
+  fourth: Digit,
+  rest: List<Digit>,
+) {
+  padding = each("", "0", "9").repeat(20)
+  places = "{part.zero_pad(3)}{fourth}{padding}{rest.map(digit => "{digit}").join("")}"
+  text =
+    each("{whole}.{places}", "+0.{whole.zero_pad(5)}{places}e5", "{whole}{places}E-{places.size}")
+
+  expect read_height(text) is some(height)
+    and height.units == whole * 1000 + part + Int(fourth >= 5)
+}
+
 test "a cell may be right on a limit, or round to one" {
   (cells, level) = each(
     ("-500,0", Level { height: -500, refractivity: 0 }),
@@ -89,6 +119,7 @@ test "a bad cell, or a mark for a missing value, is refused with its line and co
     ("A,2025-07-01T12:00:00Z,1e400,320", Column.height_m),
     ("A,2025-07-01T12:00:00Z,0,", Column.refractivity),
     ("A,2025-07-01T12:00:00Z,0,NaN", Column.refractivity),
+    ("A,2025-07-01T12:00:00Z,0,320.00000000000000001?", Column.refractivity),
     ("A,2025-07-01T12:00:00Z,0,-9999", Column.refractivity),
     ("A,2025-07-01T12:00:00Z,0,999.9", Column.refractivity),
   )
