@@ -53,6 +53,7 @@ pub fn read_archive_lossy(folder: grants.Readable) -> LossyArchive fails Archive
     grants.Readable.walk,
     grants.Readable.list_names,
     grants.Readable.read_text,
+    grants.Readable.read_bytes_at,
   ]
 
   soundings = read_soundings(folder) catch error {
@@ -108,5 +109,13 @@ fn is_hidden(name: Str) -> Bool { name.starts_with(".") or name.contains("/.") }
 // A walk doesn't follow links. What an inside link leads to is found under its own name, but one
 // that leads out could be a folder of soundings, which would go missing without a word.
 fn check_link_stays_inside(folder: grants.Readable, link: Str) {
-  _ = folder.list_names(link) catch io.Error { reason: :not_folder, .. } {}
+  _ = folder.list_names(link) catch io.Error { reason: :not_folder, .. } {
+    check_link_has_target(folder, link)
+  }
+}
+
+// A link to a file isn't a folder, but nor is one to a.csv/2024, which leads to nothing. The file
+// only has to be there, so it may be a pipe, or one that can't be read.
+fn check_link_has_target(folder: grants.Readable, link: Str) {
+  _ = folder.read_bytes_at(link, 0, 0) catch io.Error { reason: :not_file | :denied, .. } {}
 }

@@ -93,6 +93,18 @@ test "a link out of the folder fails the read, and isn't followed" {
     and error.reason == :denied
 }
 
+test "a link that leads to nothing fails the read, even a lossy one" {
+  put_sounding("a.csv", "A", 1, 0)
+  link: Path = each("2024", "b.csv")
+  (target, reason): (Path, system.FsError) =
+    each(("gone", :missing), ("a.csv/2024", :not_folder), (link, :invalid))
+
+  file_details.make_symlink(target, link)
+  expect read_archive_lossy(grants.fake_folder().readable) fails :unreadable(error)
+    and error.path == link.display()
+    and error.reason == reason
+}
+
 test "links that stay inside the folder add nothing twice" {
   put_sounding("2025/a.csv", "A", 1, 0)
   file_details.make_symlink("2025", "latest")

@@ -1,5 +1,5 @@
 #!/bin/sh
-# Runs the built demo on real folders: its own, one with links that lead out, and a large one.
+# Runs the built demo on real folders: its own, one with links, and a large one.
 set -e
 work=$(mktemp -d)
 trap 'rm -rf "$work"' EXIT
@@ -24,6 +24,18 @@ for target in ../other/other.csv "$work/other/other.csv" ../other "$work/other";
   expect_refusal "access is denied"
   rm "$link"
 done
+
+for target in gone harbor.csv/2024 2024; do
+  ln -s "$target" "$work/granted/2024"
+  expect_refusal '"2024"'
+  rm "$work/granted/2024"
+done
+
+# Links to other kinds of file are passed over.
+mkfifo "$work/granted/pipe"
+ln -s pipe "$work/granted/to-pipe"
+ln -s harbor.csv "$work/granted/to-file"
+"$work/demo" "$work/granted" | diff - demo/expected.txt
 
 # Nothing writes to this pipe, so reading it would never end.
 mkfifo "$work/granted/pipe.csv"
