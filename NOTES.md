@@ -20,6 +20,6 @@ SPEC.md leaves these open. Each says what the package does today.
 - The top of the kilometer is interpolated between the nearest levels, however far apart they are.
 - A row that's repeated counts once. Two refractivities at one height leave a sounding with no gradient only if that's the ground, or a nearest level to the top of the kilometer.
 - Files and folders whose names start with a dot are passed over. Case doesn't matter in `.csv` or in a column's name, but it does in a station's. Spaces around a cell are ignored.
-- A link that leads out of the folder, or to nothing, fails the read.
+- A link counts as the file or folder that it leads to, under the link's own name. So `current -> .store` is read, though `.store` alone wouldn't be. A link that leads out of the folder, or to nothing, fails the read.
 - A folder with no soundings fails the read. So does a bad or unreadable file, even if the read is lossy.
 - Stations come in order of name, and profiles in order of time. A skipped sounding is in no season's counts.

@@ -51,7 +51,7 @@ pub fn read_archive_lossy(folder: grants.Readable) -> LossyArchive fails Archive
     uses files.read {
   claim never uses files except [
     grants.Readable.walk,
-    grants.Readable.list_names,
+    grants.Readable.list,
     grants.Readable.read_text,
     grants.Readable.read_bytes_at,
   ]
@@ -91,31 +91,6 @@ fn Soundings.measure(self) -> LossyArchive {
 
 fn read_soundings(folder: grants.Readable) -> Soundings {
   var soundings = Soundings {}
-  for entry in folder.walk(name => not is_hidden(name)) {
-    if is_hidden(entry.name) or entry.stat.kind is :folder { continue }
-    if entry.name.lower_ascii().ends_with(".csv") {
-      soundings.add_file(entry.name, folder.read_text(entry.name))
-    } else if entry.stat.kind is :link {
-      check_link_stays_inside(folder, entry.name)
-    }
-  }
-
+  for file in find_csv_files(folder) { soundings.add_file(file, folder.read_text(file)) }
   soundings
-}
-
-// Such as .git, or the ._name.csv that macOS puts beside a file.
-fn is_hidden(name: Str) -> Bool { name.starts_with(".") or name.contains("/.") }
-
-// A walk doesn't follow links. What an inside link leads to is found under its own name, but one
-// that leads out could be a folder of soundings, which would go missing without a word.
-fn check_link_stays_inside(folder: grants.Readable, link: Str) {
-  _ = folder.list_names(link) catch io.Error { reason: :not_folder, .. } {
-    check_link_has_target(folder, link)
-  }
-}
-
-// A link to a file isn't a folder, but nor is one to a.csv/2024, which leads to nothing. The file
-// only has to be there, so it may be a pipe, or one that can't be read.
-fn check_link_has_target(folder: grants.Readable, link: Str) {
-  _ = folder.read_bytes_at(link, 0, 0) catch io.Error { reason: :not_file | :denied, .. } {}
 }

@@ -113,12 +113,66 @@ test "links that stay inside the folder add nothing twice" {
   expect outline(read_disk()) == "A [k = 1.000]"
 }
 
+test "a link to a hidden folder is followed, and so are the links in it" {
+  put_sounding("a.csv", "A", 1, 0)
+  put_sounding(".store/b.csv", "B", 1, 0)
+  put_sounding(".store/2025/c.csv", "C", 1, 0)
+  put_sounding(".older/2024/d.csv", "D", 1, 0)
+  put_sounding(".older/2023/e.csv", "E", 1, 0)
+  Fs.write_file(each(".store/README.md", ".store/._b.csv", ".store/.git/b.csv"), "\"")
+  file_details.make_symlink(".store", each("current", "current.csv"))
+  file_details.make_symlink("../.older/2024", ".store/2024")
+  expect read_disk().keys() == ["A", "B", "C", "D"]
+}
+
+test "a bad link behind a link fails the read, unless its name is hidden" {
+  put_sounding("granted/.store/a.csv", "A", 1, 0)
+  put_sounding("other/b.csv", "B", 1, 0)
+  file_details.make_symlink(".store", "granted/current")
+  (target, reason): (Path, system.FsError) = each(("../../other", :denied), ("gone", :missing))
+  file_details.make_symlink(target, "granted/.store/.2024")
+  expect read_archive(grants.readable("granted")).keys() == ["A"]
+
+  file_details.make_symlink(target, "granted/.store/2024")
+  expect read_archive(grants.readable("granted")) fails :unreadable(error)
+    and error.path == "current/2024"
+    and error.reason == reason
+}
+
+test "links that go round in circles lead to each folder once" {
+  put_sounding("a.csv", "A", 1, 0)
+  put_sounding("2025/b.csv", "B", 1, 0)
+  put_sounding(".store/c.csv", "C", 1, 0)
+  file_details.make_symlink(".", "self")
+  file_details.make_symlink("2025", "latest")
+  file_details.make_symlink(".store", "current")
+  file_details.make_symlink("..", ".store/up")
+  file_details.make_symlink(".", ".store/self")
+  expect find_csv_files(grants.fake_folder().readable) == ["2025/b.csv", "a.csv", "current/c.csv"]
+}
+
+test "hidden folders whose files have the same names and sizes are both read" {
+  put_sounding(".a/all.csv", "A", 1, 0)
+  put_sounding(".b/all.csv", "B", 1, 0)
+  file_details.make_symlink(".a", "a")
+  file_details.make_symlink(".b", "b")
+  expect read_disk().keys() == ["A", "B"]
+}
+
+test "a handle to some of a folder's files reads just those" {
+  put_sounding("granted/2025/a.csv", "A", 1, 0)
+  put_sounding("granted/2025/b.csv", "B", 1, 0)
+  expect read_archive(grants.readable_files("granted", ["2025/a.csv"], 1000)).keys() == ["A"]
+}
+
 test "a failing disk gives a failure or the whole archive, and never a part of it" {
   put_sounding("a.csv", "A", 1, 0)
   put_sounding("2025/b.csv", "A", 2, -200)
+  put_sounding(".store/2025/c.csv", "A", 3, -40)
+  file_details.make_symlink(".store", "current")
   simulate(() => {
     archive = read_disk() catch :unreadable(_) { return }
-    expect outline(archive) == "A [k = 1.000, ducting]"
+    expect outline(archive) == "A [k = 1.000, ducting, k = 1.341]"
   })
 }
 

@@ -37,6 +37,13 @@ ln -s pipe "$work/granted/to-pipe"
 ln -s harbor.csv "$work/granted/to-file"
 "$work/demo" "$work/granted" | diff - demo/expected.txt
 
+# The soundings can only be reached by a link to a hidden folder, which has a link back.
+mkdir -p "$work/linked/.store/2025"
+cp demo/soundings/harbor.csv "$work/linked/.store/2025"
+ln -s .store "$work/linked/current"
+ln -s .. "$work/linked/.store/up"
+"$work/demo" "$work/linked" | diff - demo/expected.txt
+
 # Nothing writes to this pipe, so reading it would never end.
 mkfifo "$work/granted/pipe.csv"
 expect_refusal pipe.csv

@@ -1,0 +1,55 @@
+// From the folder that the caller grants to the names of its CSV files.
+
+part of refractivity
+
+// Returns the names in order. A link counts as the file or folder that it leads to, under the
+// link's own name. A walk doesn't follow links, so it would miss a hidden folder that one leads to.
+fn find_csv_files(folder: grants.Readable) -> List<Text> {
+  walked = folder.walk(name => not is_hidden(name)).filter(entry => not is_hidden(entry.name))
+  var pending = walked.filter(entry => entry.stat.kind is not :folder)
+
+  // Links may go round in circles, so no folder is entered twice. The handle doesn't say where a
+  // link leads, so a folder is known by its listing, which has the inode of each thing in it.
+  var entered = Set<List<io.Entry>>()
+  if pending.any(entry => entry.stat.kind is :link) {
+    entered.add(folder.list("."))
+    for entry in walked {
+      if entry.stat.kind is :folder { entered.add(folder.list(entry.name)) }
+    }
+  }
+
+  var files = List<Text>()
+  while pending.pop() is some(entry) {
+    if list_if_folder(folder, entry) is some(listing) {
+      if not entered.add(listing) { continue }
+      for inner in listing.filter(inner => not is_hidden(inner.name)) {
+        pending.push(io.Entry { name: "{entry.name}/{inner.name}", stat: inner.stat })
+      }
+    } else if entry.name.lower_ascii().ends_with(".csv") {
+      files.push(entry.name)
+    }
+  }
+
+  files.sorted()
+}
+
+// Such as .git, or the ._name.csv that macOS puts beside a file.
+fn is_hidden(name: Str) -> Bool { name.starts_with(".") or name.contains("/.") }
+
+// Fails for a link that leads out or to nothing, since that could have been a folder of soundings.
+fn list_if_folder(folder: grants.Readable, entry: io.Entry) -> List<io.Entry>? {
+  match entry.stat.kind {
+    :folder => folder.list(entry.name)
+    :link => folder.list(entry.name) catch io.Error { reason: :not_folder, .. } {
+      check_link_has_target(folder, entry.name)
+      return none
+    }
+    else => none
+  }
+}
+
+// A link to a file isn't a folder, but nor is one to a.csv/2024, which leads to nothing. The file
+// only has to be there, so it may be a pipe, or one that can't be read.
+fn check_link_has_target(folder: grants.Readable, link: Str) {
+  _ = folder.read_bytes_at(link, 0, 0) catch io.Error { reason: :not_file | :denied, .. } {}
+}
