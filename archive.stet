@@ -68,27 +68,6 @@ pub fn read_archive_lossy(folder: grants.Readable) -> LossyArchive fails Archive
   soundings.measure()
 }
 
-fn Soundings.measure(self) -> LossyArchive {
-  var archive = Map<Text, List<Profile>>(), skipped = List<BadSounding>()
-  for station in @by_station.keys().sorted() {
-    by_time = @by_station.get(station) else panic("that's one of the keys")
-    var profiles = List<Profile>()
-    for launched in by_time.keys().sorted() {
-      levels = by_time.get(launched) else panic("that's one of the keys")
-      gradient = gradient_of(levels) catch flaw {
-        skipped.push(BadSounding { station, time: launched, flaw })
-        continue
-      }
-
-      profiles.push(Profile { time: launched, gradient })
-    }
-
-    archive[station] = profiles
-  }
-
-  LossyArchive { archive, skipped }
-}
-
 fn read_soundings(folder: grants.Readable) -> Soundings {
   var soundings = Soundings {}
   for file in find_csv_files(folder) { soundings.add_file(file, folder.read_text(file)) }

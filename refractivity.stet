@@ -10,4 +10,4 @@ import grants
 import io
 import time
 
-part bending, gradient, seasons, percentiles, soundings, folders, archive
+part bending, gradient, seasons, percentiles, soundings, measure, folders, archive

@@ -28,7 +28,10 @@ BadFile is Shown {
 
 // Rows with the same station and time are one sounding, whichever files they're in. So files that
 // overlap don't make a sounding count twice.
-type Soundings { by_station: Map<Text, Map<Moment, List<Level>>> = Map() }
+type Soundings { by_station: Map<Text, Launches> = Map() }
+
+// The levels of each of a station's soundings, by its time.
+type Launches = Map<Moment, List<Level>>
 
 fn Soundings.add_file(edit self, file: Str, text: Str) fails BadFile {
   @add_rows(file, text) catch csv.ParseError(error) {
