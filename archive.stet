@@ -35,6 +35,24 @@ ArchiveError is Shown {
 // any file or sounding can't be used, since percentiles of the rest could be too hopeful.
 pub fn read_archive(folder: grants.Readable) -> Archive fails ArchiveError uses files.read {
   claim never uses files except [read_archive_lossy]
+  claim read_archive_lossy.calls.size == 1
+  claim every read_archive_lossy failed error { fails same and same == error }
+  claim every read_archive_lossy returned lossy {
+    if lossy.skipped.first() is some(first) {
+      fails :bad_sounding(bad) and bad == first
+    } else {
+      succeeds and identical(result, lossy.archive)
+    }
+  }
+
+  // An archive is never short of a sounding that was read.
+  claim if succeeds {
+    every read_soundings returned soundings {
+      every station, by_time in soundings.by_station {
+        result.get(station) is some(profiles) and profiles.size == by_time.size
+      }
+    }
+  }
 
   LossyArchive { archive, skipped } = read_archive_lossy(folder)
   if skipped.first() is some(bad) { fail ArchiveError.bad_sounding(bad) }
@@ -55,6 +73,20 @@ pub fn read_archive_lossy(folder: grants.Readable) -> LossyArchive fails Archive
     grants.Readable.read_text,
     grants.Readable.read_bytes_at,
   ]
+
+  claim read_soundings.calls.size == 1
+  claim if read_soundings failed _ { fails :unreadable(_) | :bad_file(_) }
+  claim every read_soundings returned soundings {
+    if soundings.by_station.is_empty() {
+      fails :no_soundings
+    } else {
+      succeeds
+        and has_every_sounding(result, soundings)
+        and has_nothing_else(result, soundings)
+        and is_in_order_without_repeats(result)
+        and counts_add_up(result, soundings)
+    }
+  }
 
   soundings = read_soundings(folder) catch error {
     match error {

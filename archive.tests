@@ -54,6 +54,16 @@ test "a sounding that stops short fails the read" {
   expect read_disk() fails :bad_sounding(bad) and bad.station == "B" and bad.flaw == :too_shallow
 }
 
+test "several soundings with no gradient fail the read too, and the first is named" {
+  put_sounding("a.csv", "A", 1, 0)
+  put("b.csv", ["C,2025-07-01T12:00:00Z,0,320", "B,2025-07-03T12:00:00Z,0,320"])
+  put("c.csv", ["B,2025-07-02T12:00:00Z,0,320"])
+  expect read_disk() fails ArchiveError(error)
+    and "{error}"
+      == "the sounding from B at 2025-07-02T12:00:00.000Z has no gradient: "
+        + "it doesn't reach a kilometer above its lowest level"
+}
+
 test "a bad file is named" {
   put("2025/a.csv", ["A,2025-07-01T12:00:00Z,0,-9999"])
   expect read_disk() fails ArchiveError(error)

@@ -7,12 +7,7 @@ fn Soundings.measure(self) -> LossyArchive {
   claim has_every_sounding(result, self)
   claim has_nothing_else(result, self)
   claim is_in_order_without_repeats(result)
-
-  // None goes missing or counts twice, whatever makes a sounding usable.
-  claim every station, by_time in @by_station {
-    result.archive.get(station) is some(profiles)
-      and profiles.size + result.skipped.count(bad => bad.station == station) == by_time.size
-  }
+  claim counts_add_up(result, self)
 
   var archive = Map<Text, List<Profile>>(), skipped = List<BadSounding>()
   stations = @by_station.keys().sorted()
@@ -95,7 +90,7 @@ fn measure_station(station: Str, by_time: Launches) -> (List<Profile>, List<BadS
   (profiles, skipped)
 }
 
-// The claims above are written in these terms.
+// The claims above, and those of `read_archive_lossy`, are written in these terms.
 
 spec fn has_every_sounding(lossy: LossyArchive, soundings: Soundings) -> Bool {
   every station, by_time in soundings.by_station {
@@ -140,6 +135,14 @@ spec fn is_profile_from(profile: Profile, by_time: Launches) -> Bool {
 
 spec fn is_skipped_from(bad: BadSounding, by_time: Launches) -> Bool {
   by_time.get(bad.time) is some(levels) and gradient_of(levels) fails flaw and flaw == bad.flaw
+}
+
+// None goes missing or counts twice, whatever makes a sounding usable.
+spec fn counts_add_up(lossy: LossyArchive, soundings: Soundings) -> Bool {
+  every station, by_time in soundings.by_station {
+    lossy.archive.get(station) is some(profiles)
+      and profiles.size + lossy.skipped.count(bad => bad.station == station) == by_time.size
+  }
 }
 
 spec fn is_in_order_without_repeats(lossy: LossyArchive) -> Bool {
