@@ -101,7 +101,27 @@ pub fn read_archive_lossy(folder: grants.Readable) -> LossyArchive fails Archive
 }
 
 fn read_soundings(folder: grants.Readable) -> Soundings {
+  claim if succeeds { gathers_the_rows_read(result, Soundings {}) }
+  claim if succeeds {
+    any find_csv_files returned files {
+      every file in files { was_added(file) }
+    }
+  }
+
   var soundings = Soundings {}
-  for file in find_csv_files(folder) { soundings.add_file(file, folder.read_text(file)) }
+  files = find_csv_files(folder)
+  for at, file in files {
+    invariant gathers_the_rows_read(soundings, Soundings {})
+    invariant every done in files[..at] { was_added(done) }
+
+    soundings.add_file(file, folder.read_text(file))
+  }
+
   soundings
+}
+
+spec fn was_added(file: Str) -> Bool {
+  any grants.Readable.read_text(_, name) returned text {
+    name == file and Soundings.add_file(file: file, text: text) returned _
+  }
 }

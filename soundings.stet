@@ -34,12 +34,18 @@ type Soundings { by_station: Map<Text, Launches> = Map() }
 type Launches = Map<Moment, List<Level>>
 
 fn Soundings.add_file(edit self, file: Str, text: Str) fails BadFile {
+  claim gathers_the_rows_read(self, old self)
+  claim if succeeds { has_read_every_row(text) }
+
   @add_rows(file, text) catch csv.ParseError(error) {
     fail BadFile { file, line: error.line, fault: :not_csv(error.kind) }
   }
 }
 
 fn Soundings.add_rows(edit self, file: Str, text: Str) {
+  claim gathers_the_rows_read(self, old self)
+  claim if succeeds { has_read_every_row(text) }
+
   var rows = csv.named_reader(text, ',')
   rows.rename_columns(name => name.trim().lower_ascii())
   if Column.all.first_where(column => not rows.names.has(column.name)) is some(column) {
@@ -47,12 +53,26 @@ fn Soundings.add_rows(edit self, file: Str, text: Str) {
   }
 
   while rows.next() {
+    invariant gathers_the_rows_read(self, old self)
+    invariant after csv.named_reader returned _ {
+      csv.Reader.next.calls.size == read_row.calls.size
+    }
+
     row = read_row(rows) catch column {
       fail BadFile { file, line: rows.line, fault: :bad_cell(column) }
     }
 
-    @by_station.get_or_insert(row.station, Map()).get_or_insert(row.time, []).push(row.level)
+    @add(row)
   }
+}
+
+fn Soundings.add(edit self, row: Row) {
+  claim every station: Text, launched: Moment, level: Level {
+    @has(station, launched, level)
+      == ((old self).has(station, launched, level) or row.says(station, launched, level))
+  }
+
+  @by_station.get_or_insert(row.station, Map()).get_or_insert(row.time, []).push(row.level)
 }
 
 type Row { station: Str, time: Moment, level: Level }
@@ -96,3 +116,32 @@ fn to_float_truncated(text: Str) -> F64? {
 const digits_in_a_float = 15
 const sign_and_zeros = ascii_set("+-0.")
 const exponent_marks = ascii_set("eE")
+
+// The claims above, and those of `read_soundings`, are written in these terms.
+
+// The levels are those that were there before, and one for each row that has been read since.
+spec fn gathers_the_rows_read(now: Soundings, earlier: Soundings) -> Bool {
+  every station: Text, launched: Moment, level: Level {
+    now.has(station, launched, level)
+      == (earlier.has(station, launched, level)
+        or any read_row returned row { row.says(station, launched, level) })
+  }
+}
+
+// The reader came to the end of the text, and no row on the way was bad or was passed over.
+spec fn has_read_every_row(text: Str) -> Bool {
+  csv.named_reader(text) returned _
+    and last csv.Reader.next returned false
+    and after csv.named_reader returned _ { csv.Reader.next.calls.size == read_row.calls.size + 1 }
+    and read_row never failed _
+}
+
+spec fn Soundings.has(self, station: Str, launched: Moment, level: Level) -> Bool {
+  @by_station.get(station) is some(by_time)
+    and by_time.get(launched) is some(levels)
+    and levels.has(level)
+}
+
+spec fn Row.says(self, station: Str, launched: Moment, level: Level) -> Bool {
+  @station == station and @time == launched and @level == level
+}
