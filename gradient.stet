@@ -41,6 +41,22 @@ pub fn gradient_of(levels: [Level]) -> Gradient fails Flaw uses nothing {
     }
   }
 
+  claim if fails :conflict(height) {
+    any ground in levels, below in levels, above in levels {
+      are_the_levels_to_use(levels, ground, below, above)
+        and (height == ground.height or height == below.height or height == above.height)
+    }
+  }
+
+  claim if succeeds {
+    any ground in levels, below in levels, above in levels {
+      are_the_levels_to_use(levels, ground, below, above)
+        and is_undisputed(levels, ground)
+        and is_undisputed(levels, below)
+        and is_undisputed(levels, above)
+    }
+  }
+
   claim if succeeds {
     every ground in levels {
       every below in levels {
@@ -60,6 +76,12 @@ pub fn gradient_of(levels: [Level]) -> Gradient fails Flaw uses nothing {
 
   below = levels.filter(level => level.height <= top).max_by(level => level.height)
     else panic("the ground is below the top")
+
+  // These three are the levels that the claims say exist.
+  prove levels.has(ground)
+    and levels.has(below)
+    and levels.has(above)
+    and are_the_levels_to_use(levels, ground, below, above)
 
   // A conflict at any other height can't change the answer.
   check_no_conflict(levels, ground)
@@ -84,6 +106,55 @@ fn refractivity_at(height: Meters, below: Level, above: Level) -> Refractivity {
   below.refractivity + NUnits.units(share)
 }
 
+// Rounding twice, first the gradient and then k, never hides a duct, reports one that isn't there,
+// or gives a k above the exact one.
+pub proof fn rounding_never_looks_safer(
+  levels: [Level],
+  ground: Level,
+  below: Level,
+  above: Level,
+) {
+  require levels.has(ground), levels.has(below), levels.has(above)
+  require are_the_levels_to_use(levels, ground, below, above)
+
+  // The exact gradient is `change / gap`, and the exact k is `earth / (earth + change)`.
+  spec gap = max(above.height.units - below.height.units, 1)
+  spec climb = ground.height.units + 1_000_000 - below.height.units
+  spec change = (below.refractivity.units - ground.refractivity.units) * gap
+    + (above.refractivity.units - below.refractivity.units) * climb
+  spec earth = 157_000 * gap
+
+  claim if gradient_of(levels) returns gradient {
+    match bending_of(gradient) {
+      :ducting => earth + change <= 0
+      :k(k) => 0 < k.units * (earth + change) <= 1000 * earth
+    }
+  }
+
+  if gradient_of(levels) returns gradient {
+    prove is_gradient_rounded_up(gradient, ground, below, above)
+    prove if below.height == above.height { is_gradient_rounded_up(gradient, ground, below, below) }
+    bending_of_a_fraction(gradient, change, gap)
+  }
+}
+
+proof fn bending_of_a_fraction(gradient: Gradient, change: Int, gap: Int) {
+  require gap > 0, (gradient.units - 1) * gap < change <= gradient.units * gap
+
+  claim (bending_of(gradient) is :ducting) == (157_000 * gap + change <= 0)
+  claim if bending_of(gradient) is :k(k) {
+    0 < k.units * (157_000 * gap + change) <= 157_000_000 * gap
+  }
+}
+
+// So it makes no difference how the rows are filed, or that files overlap.
+pub proof fn order_and_repeats_are_ignored(a: [Level], b: [Level]) {
+  require every level in a { b.has(level) }
+  require every level in b { a.has(level) }
+
+  claim if gradient_of(a) returns gradient { gradient_of(b) returns same and same == gradient }
+}
+
 // The claims above are written in these terms. They count in thousandths, so a kilometer is
 // 1,000,000.
 
@@ -101,6 +172,10 @@ spec fn are_the_levels_to_use(levels: [Level], ground: Level, below: Level, abov
       and (level.height <= below.height or level.height.units > top)
       and (level.height >= above.height or level.height.units < top)
   }
+}
+
+spec fn is_undisputed(levels: [Level], used: Level) -> Bool {
+  every level in levels { level.height != used.height or level == used }
 }
 
 // The exact gradient is the fraction `change / gap`.

@@ -77,6 +77,27 @@ pub fn summarize(profiles: [Profile], season: Season) -> SeasonReport uses nothi
   SeasonReport { season, k_factors, ducting_count }
 }
 
+// No profile falls between the seasons, or counts in two.
+pub proof fn the_seasons_add_up(profiles: [Profile]) {
+  claim summarize(profiles, :dec_to_feb).profile_count()
+      + summarize(profiles, :mar_to_may).profile_count()
+      + summarize(profiles, :jun_to_aug).profile_count()
+      + summarize(profiles, :sep_to_nov).profile_count()
+    == profiles.size
+
+  prove count_in(profiles, :dec_to_feb)
+      + count_in(profiles, :mar_to_may)
+      + count_in(profiles, :jun_to_aug)
+      + count_in(profiles, :sep_to_nov)
+    == profiles.size
+}
+
+spec fn count_in(profiles: [Profile], season: Season) -> Int {
+  profiles.count(profile => profile.season() == season)
+}
+
+spec fn SeasonReport.profile_count(self) -> Int { @k_factors.size + @ducting_count }
+
 spec fn Bending.k_factor(self) -> KFactor? {
   if self is :k(k) { k } else { none }
 }
