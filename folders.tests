@@ -1,0 +1,75 @@
+import file_details
+import system { FakeDisk }
+
+with Fs, Disk, FileInfo, FileControl = FakeDisk.new()
+
+table Place     | path: Str {
+  top           | "."
+  plain         | "a"
+  hidden        | ".b"
+  under_hidden  | ".b/c"
+  hidden_inside | "a/.d"
+}
+
+data Link { from: Place, to: Place, is_hidden: Bool }
+type Links = List<Link> where it.size <= 8
+
+// The folders that a person would come to by opening every name that doesn't start with a dot.
+fn reachable(links: [Link]) -> Set<Place> {
+  var steps = links.filter(link => not link.is_hidden).map(link => (link.from, link.to))
+  steps.extend([(Place.top, Place.plain), (Place.hidden, Place.under_hidden)])
+  var reached = Set.of([Place.top])
+  for _ in Place.all {
+    for (from, to) in steps {
+      if reached.has(from) { reached.add(to) }
+    }
+  }
+
+  reached
+}
+
+test "each file that can be reached by plain names is found once, and no other" (links: Links) {
+  for place in Place.all { Fs.write_file("{place.path}/all.csv", place.name) }
+  for index, link in links {
+    name = if link.is_hidden { ".{index}" } else { "{index}" }
+    file_details.make_symlink(
+      system.any_path("/here/{link.to.path}"),
+      system.any_path("{link.from.path}/{name}"),
+    )
+  }
+
+  folder = grants.fake_folder().readable
+  expect find_csv_files(folder).map(file => folder.read_text(file)).sorted()
+    == reachable(links).map(place => Text(place.name)).sorted()
+}
+
+test "only a name that ends in .csv is a CSV file, and a dot only hides a name that it starts" {
+  for name in ["a.csv.bak", "acsv", "a.tsv", "b.c/d.e.Csv", "b.csv"] { Fs.write_file(name, "") }
+  expect find_csv_files(grants.fake_folder().readable) == ["b.c/d.e.Csv", "b.csv"]
+}
+
+test "a link to a file goes by its own name" {
+  Fs.write_file(".store/a.txt", "")
+  Fs.write_file(".store/b.csv", "")
+  file_details.make_symlink(".store/a.txt", "a.csv")
+  file_details.make_symlink(".store/b.csv", "b.txt")
+  expect find_csv_files(grants.fake_folder().readable) == ["a.csv"]
+}
+
+test "a folder that can't be listed fails the search, unless it's hidden" {
+  Fs.write_file("a.csv", "")
+  Fs.write_file(".git/b.csv", "")
+  Fs.write_file("2025/c.csv", "")
+  file_details.chmod(".git", 0)
+  expect find_csv_files(grants.fake_folder().readable) == ["2025/c.csv", "a.csv"]
+
+  file_details.chmod("2025", 0)
+  expect find_csv_files(grants.fake_folder().readable) fails io.Error { reason: :denied, .. }
+}
+
+test "a link to another kind of file is passed over, even if that can't be read" {
+  Fs.write_file("notes.txt", "")
+  file_details.chmod("notes.txt", 0)
+  file_details.make_symlink("notes.txt", "latest")
+  expect find_csv_files(grants.fake_folder().readable).is_empty()
+}
