@@ -74,12 +74,15 @@ test "a file that can't be read fails the read" {
   put_sounding("a.csv", "A", 1, 0)
   Fs.write_file("b.csv", [0xff, 0xfe])
   expect read_disk() fails :unreadable(error) and error.path == "b.csv"
+  expect read_disk() fails ArchiveError(error)
+    and "{error}" == `can't read the archive: "b.csv": it isn't UTF-8 text`
 }
 
 test "a folder with no soundings is refused" {
   expect read_disk() fails :no_soundings
   put("a.csv", [])
   expect read_disk() fails :no_soundings
+  expect "{ArchiveError.no_soundings}" == "the folder has no .csv file with a sounding in it"
 }
 
 test "soundings beside the granted folder aren't read" {
@@ -195,6 +198,15 @@ test "a lossy read lists the soundings that it goes on without" {
   expect outline(lossy.archive) == "A [k = 1.000]; B []"
   expect lossy.skipped.map(bad => bad.station) == ["A", "B"]
   expect lossy.skipped.map(bad => bad.flaw) == [:conflict(1000), :too_shallow]
+}
+
+test "a file with no rows adds nothing, but one with no header fails the read" {
+  put("a.csv", [])
+  put_sounding("b.csv", "A", 1, 0)
+  expect outline(read_disk()) == "A [k = 1.000]"
+
+  Fs.write_file("c.csv", "")
+  expect read_disk() fails :bad_file(bad) and bad.file == "c.csv"
 }
 
 test "a lossy read still refuses a bad file" {

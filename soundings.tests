@@ -24,6 +24,16 @@ test "rows are gathered by station and by time, however the time is written" {
   expect "{sizes}" == `[("A", [2, 1]), ("B", [1])]`
 }
 
+test "case matters in a station's name, and spaces around it don't" {
+  rows = ["Oslo", "OSLO", " Oslo ", "Os lo"].map(name => "{name},2025-07-01T12:00:00Z,0,320")
+  expect soundings_in(header + rows.join("\n")).by_station.keys() == ["Oslo", "OSLO", "Os lo"]
+}
+
+test "launches that are a moment apart are different soundings" {
+  rows = ["12:00:00", "12:00:00.5", "12:00:01"].map(clock => "A,2025-07-01T{clock}Z,0,320")
+  expect soundings_in(header + rows.join("\n")).by_station["A"].size == 3
+}
+
 test "a spreadsheet's export is read, with its extra columns, spaces and line endings" {
   text = "\u{feff}Refractivity, note, Time, Station, Height_m\r\n"
     + "320.5,\"calm, clear\", 2025-07-01 12:00:00Z, A, -12\r\n\r\n"
@@ -138,6 +148,26 @@ test "a file has to have every column, in every row" {
     fault: :not_csv(:wrong_cell_count),
     ..,
   }
+}
+
+test "each missing column is named" {
+  missing = each(Column.all)
+  names = Column.all.filter(column => column != missing).map(column => column.name)
+  expect soundings_in(names.join(",")) fails BadFile(bad) and bad.fault == :missing_column(missing)
+}
+
+test "two columns with one name are refused, since either could be meant" {
+  expect soundings_in("station,time,height_m,refractivity,Refractivity") fails BadFile {
+    line: 1,
+    fault: :not_csv(:duplicate_column),
+    ..,
+  }
+}
+
+test "a quote that's never closed is refused, and doesn't swallow the rows after it" {
+  row = "A,2025-07-01T12:00:00Z,0,320"
+  text = "station,time,height_m,refractivity,note\n{row},\"calm\n{row},\n"
+  expect soundings_in(text) fails BadFile(bad) and "{bad}" == "a.csv, line 2: a quote isn't closed"
 }
 
 test "no text makes the reader panic" (cells: (Text, Text, Text), rest: Text) {
