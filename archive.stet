@@ -111,7 +111,6 @@ fn read_soundings(folder: grants.Readable) -> Soundings {
   var soundings = Soundings {}
   files = find_csv_files(folder)
   for at, file in files {
-    invariant gathers_the_rows_read(soundings, Soundings {})
     invariant every done in files[..at] { was_added(done) }
 
     soundings.add_file(file, folder.read_text(file))

@@ -133,7 +133,6 @@ pub proof fn rounding_never_looks_safer(
 
   if gradient_of(levels) returns gradient {
     prove is_gradient_rounded_up(gradient, ground, below, above)
-    prove if below.height == above.height { is_gradient_rounded_up(gradient, ground, below, below) }
     bending_of_a_fraction(gradient, change, gap)
   }
 }

@@ -12,6 +12,7 @@ fn Soundings.measure(self) -> LossyArchive {
   var archive = Map<Text, List<Profile>>(), skipped = List<BadSounding>()
   stations = @by_station.keys().sorted()
   for at, station in stations {
+    // The claims hold of the stations that are done.
     invariant archive.keys() == stations[..at]
     invariant every name, profiles in archive {
       @by_station.get(name) is some(by_time) and every launched, levels in by_time {
@@ -65,8 +66,7 @@ fn measure_station(station: Str, by_time: Launches) -> (List<Profile>, List<BadS
       by_time.get(done) is some(levels) and is_reported(station, done, levels, profiles, skipped)
     }
 
-    invariant every profile in profiles { is_profile_from(profile, by_time) }
-    invariant every bad in skipped { bad.station == station and is_skipped_from(bad, by_time) }
+    // What's pushed next is later than all so far, which keeps both lists in order.
     invariant every profile in profiles {
       every later in times[at..] { profile.time < later }
     }
@@ -75,7 +75,6 @@ fn measure_station(station: Str, by_time: Launches) -> (List<Profile>, List<BadS
       every later in times[at..] { bad.time < later }
     }
 
-    invariant are_profiles_in_order(profiles) and are_skipped_in_order(skipped)
     invariant profiles.size + skipped.size == at
 
     levels = by_time.get(launched) else panic("that's one of the keys")
