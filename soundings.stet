@@ -97,7 +97,16 @@ fn read_refractivity(text: Str) -> Refractivity? { Refractivity.of(try read_roun
 
 // A number that another program worked out often has many more digits than were measured.
 fn read_rounded<D: Decimal>(text: Str) -> D? {
-  D.read(text) else D.from_float(try to_float_truncated(text), :half_up)
+  if D.read(text) is some(exact) { return exact }
+  D.from_float(try to_float_truncated(without_excess_places(text, D.places + 1)), :half_up)
+}
+
+// Only the first place that's dropped decides the rounding, and a short number is quicker to read.
+// Anything but digits around a point is left as it is.
+fn without_excess_places(text: Str, places: Size) -> Str {
+  point = text.skip(0, digits)
+  is_plain = text.get(point) == '.' and text.skip(point + 1, digits) == text.size
+  if is_plain { text.first_bytes(point + 1 + places) } else { text }
 }
 
 // Drops the digits that a float can't hold. Otherwise a number would be rounded twice, and
@@ -114,6 +123,7 @@ fn to_float_truncated(text: Str) -> F64? {
 }
 
 const digits_in_a_float = 15
+const digits = ascii_set("0123456789")
 const sign_and_zeros = ascii_set("+-0.")
 const exponent_marks = ascii_set("eE")
 

@@ -67,6 +67,7 @@ test "a long number just short of a tie isn't rounded as one" {
     "315.23449999999997",
     "3.152344999999999686e+02",
     "31523449999999997E-14",
+    "3.152344e0000000000000002",
     "0000000000000000315.234499999999999999",
   )
   expect levels_in(header + "A,2025-07-01T12:00:00Z,-{text},{text}")
