@@ -40,7 +40,7 @@ demo/main.stet is a small planning tool:
     tmp/demo demo/soundings
 
 ## The archive
-Every .csv file in the folder and below it is read. Each row is one level, and the rows with the same station and time are one sounding, in any order and in any files. Other columns are ignored.
+Every .csv file in the folder and below it is read, apart from those with hidden names. Links are followed as long as they stay inside it. Each row is one level, and the rows with the same station and time are one sounding, in any order and in any files. Other columns are ignored.
 
 ```csv
 station,time,height_m,refractivity
@@ -70,11 +70,27 @@ test "summer on the coast has ducts" with refractivity {
 `fake_disk("soundings")` has the archive in a folder that your tool names, `fake_archive()` gives the profiles with no disk, and `fake_csv(station, profiles)` makes a file for a station of your own.
 
 ## What's proved
+From a file's rows to an archive:
+- A read that succeeds has gone through every row of every file that it found, and none was bad. A sounding has just the levels of the rows with its station and time.
+- In a lossy read, each sounding becomes exactly one profile, with its own time and the gradient of its own levels, or else exactly one skipped entry, with the reason. Nothing else is reported. Stations are in order of name, and profiles in order of time.
+- Once the files are read, a lossy read fails only if they had no soundings. `read_archive` gives the same archive if nothing was skipped, and otherwise fails with the first sounding that was.
+
+From a sounding to a k:
+- The gradient of a list of levels is the exact change over its lowest kilometer, interpolated and rounded up to three places. The order of the levels doesn't change it, and nor do repeats.
+- Levels are refused exactly when they span less than a kilometer, or disagree at the ground or at a nearest level to the top of the kilometer.
 - A profile is ducting exactly when its gradient is at or past the threshold. Any other has a positive, finite k, which is the formula's, rounded down to three places. Less bending never gives a larger k.
-- The gradient of a list of levels is the exact change over its lowest kilometer, interpolated and rounded up to three places. So that rounding never carries it across the threshold, or raises k. Levels are refused only if they span less than a kilometer, or disagree at one height.
-- A report has the k of each of the season's non-ducting profiles and no others, and counts exactly its ducting ones.
+- Those two roundings together never hide a duct, report one that isn't there, or give a k above the exact one for those levels.
+
+From profiles to a report:
+- A report has the k of each of the season's non-ducting profiles and no others, and counts exactly its ducting ones. The four seasons' counts add up to the number of profiles.
 - A percentile is the highest of those k-factors that the given share of them reach, and there is one unless there are no k-factors.
 
+The proofs start from the list of files that was found, and from the station, time and level that each row was read as. They end at a report's numbers, and rely on Stet's libraries, as for the month that a time is in.
+
+## What's checked or only tested
 The compiler checks that the package reaches files only by listing and reading through the handle that it's given. That handle checks on every call that a name or a link stays inside the folder, which is tested on a real disk too.
 
-Finding the files, parsing them and gathering their rows into soundings are only tested, as are the printed text and the fake archive.
+These are only tested:
+- **Finding the files,** with hidden names, links and a failing disk. Generated links between folders are compared with a plain model.
+- **Reading a row:** splitting the CSV text, and each cell's form, limits and rounding. So it's only tested that a good file is accepted, and that a bad one's line and column are named.
+- **The printed text and the fake archive.**
