@@ -29,6 +29,10 @@ BadFile is Shown {
 // Rows with the same station and time are one sounding, whichever files they're in. So files that
 // overlap don't make a sounding count twice.
 type Soundings { by_station: Map<Text, Launches> = Map() }
+  // There's no station or sounding without a level, so each one comes from a row.
+  claim every _, by_time in @by_station {
+    not by_time.is_empty() and every _, levels in by_time { not levels.is_empty() }
+  }
 
 // The levels of each of a station's soundings, by its time.
 type Launches = Map<Moment, List<Level>>
@@ -129,7 +133,7 @@ const exponent_marks = ascii_set("eE")
 
 // The claims above, and those of `read_soundings`, are written in these terms.
 
-// The levels are those that were there before, and one for each row that has been read since.
+// The levels are those that were there before, and those of the rows that have been read since.
 spec fn gathers_the_rows_read(now: Soundings, earlier: Soundings) -> Bool {
   every station: Text, launched: Moment, level: Level {
     now.has(station, launched, level)
