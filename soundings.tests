@@ -165,6 +165,12 @@ test "two columns with one name are refused, since either could be meant" {
   }
 }
 
+test "columns that aren't used may share a name" {
+  others = each("qc,qc", "t,T")
+  text = "station,time,height_m,refractivity,{others}\nA,2025-07-01T12:00:00Z,0,320,1,2"
+  expect levels_in(text) == [Level { height: 0, refractivity: 320 }]
+}
+
 test "a quote that's never closed is refused, and doesn't swallow the rows after it" {
   row = "A,2025-07-01T12:00:00Z,0,320"
   text = "station,time,height_m,refractivity,note\n{row},\"calm\n{row},\n"
