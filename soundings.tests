@@ -171,6 +171,36 @@ test "columns that aren't used may share a name" {
   expect levels_in(text) == [Level { height: 0, refractivity: 320 }]
 }
 
+// There are few names, so that they're often repeated.
+table OtherName | text: Str {
+  blank         | ""
+  lower         | "t"
+  upper         | "T"
+  spaced        | " t"
+  longer        | "time_s"
+}
+
+data OtherColumn { place: u8, name: OtherName, cell: Text }
+
+test "other columns change nothing, whatever they're called and wherever they are" (
+  level: Level,
+  others: List<OtherColumn>,
+) {
+  var names: List<Text> = ["station", "time", "height_m", "refractivity"]
+  var cells: List<Text> = ["A", "2025-07-01T12:00:00Z", "{level.height}", "{level.refractivity}"]
+  plain = soundings_in(header + cells.join(","))
+  for other in others {
+    at = Int(other.place) % (names.size + 1)
+    names.insert(at, other.name.text)
+    cells.insert(at, other.cell)
+  }
+
+  var file = csv.Writer.for_programs(',')
+  file.write_row(names)
+  file.write_row(cells)
+  expect soundings_in(file.take_text()) == plain
+}
+
 test "a quote that's never closed is refused, and doesn't swallow the rows after it" {
   row = "A,2025-07-01T12:00:00Z,0,320"
   text = "station,time,height_m,refractivity,note\n{row},\"calm\n{row},\n"
