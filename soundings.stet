@@ -50,22 +50,15 @@ fn Soundings.add_rows(edit self, file: Str, text: Str) {
   claim gathers_the_rows_read(self, old self)
   claim if succeeds { has_read_every_row(text) }
 
-  var rows = csv.named_reader(text, ',')
-  rows.rename_columns(name => name.trim().lower_ascii())
-  if Column.all.first_where(column => not rows.names.has(column.name)) is some(column) {
-    fail BadFile { file, line: rows.line, fault: :missing_column(column) }
-  }
-
+  // A `named_reader` would refuse a repeated name, even among the columns that aren't used.
+  var rows = csv.reader(text, ',')
+  _ = rows.next()  // An empty file leaves the row empty, and so has none of the columns.
+  header = read_header(rows.row) catch fault { fail BadFile { file, line: rows.line, fault } }
   while rows.next() {
     invariant gathers_the_rows_read(self, old self)
-    invariant after csv.named_reader returned _ {
-      csv.Reader.next.calls.size == read_row.calls.size
-    }
+    invariant after csv.reader returned _ { csv.Reader.next.calls.size == read_row.calls.size + 1 }
 
-    row = read_row(rows) catch column {
-      fail BadFile { file, line: rows.line, fault: :bad_cell(column) }
-    }
-
+    row = read_row(header, rows.row) catch fault { fail BadFile { file, line: rows.line, fault } }
     @add(row)
   }
 }
@@ -79,20 +72,43 @@ fn Soundings.add(edit self, row: Row) {
   @by_station.get_or_insert(row.station, Map()).get_or_insert(row.time, []).push(row.level)
 }
 
+// How many cells a file's rows have, and where the cell for each of `Column.all` is.
+type Header { width: Size, places: List<Size> }
+
+fn read_header(cells: [Text]) -> Header fails Fault {
+  names = cells.map(name => name.trim().lower_ascii())
+  var places = List<Size>()
+  for column in Column.all {
+    // Either could be meant.
+    if names.count(name => name == column.name) > 1 { fail Fault.not_csv(:duplicate_column) }
+    places.push(
+      names.find_where(name => name == column.name) else fail Fault.missing_column(column)
+    )
+  }
+
+  Header { width: cells.size, places }
+}
+
 type Row { station: Str, time: Moment, level: Level }
 
-// Fails with the first column whose cell is wrong.
-fn read_row(rows: csv.Reader) -> Row fails Column {
-  station = cell(rows, :station)
-  if station.is_empty() { fail Column.station }
-  launched = time.parse(cell(rows, :time)) else fail Column.time
-  height = read_height(cell(rows, :height_m)) else fail Column.height_m
-  refractivity = read_refractivity(cell(rows, :refractivity)) else fail Column.refractivity
+// Names the first column whose cell is wrong.
+fn read_row(header: Header, cells: [Text]) -> Row fails Fault {
+  // A stray comma, as in 320,5, would cut a number short or move it to another column.
+  if cells.size != header.width { fail Fault.not_csv(:wrong_cell_count) }
+
+  station = cell(header, cells, :station)
+  if station.is_empty() { fail :bad_cell(:station) }
+  launched = time.parse(cell(header, cells, :time)) else fail :bad_cell(:time)
+  height = read_height(cell(header, cells, :height_m)) else fail :bad_cell(:height_m)
+  refractivity =
+    read_refractivity(cell(header, cells, :refractivity)) else fail :bad_cell(:refractivity)
+
   Row { station, time: launched, level: Level { height, refractivity } }
 }
 
-fn cell(rows: csv.Reader, column: Column) -> Str {
-  (rows.get(column.name) else panic("every row has the header's columns")).trim()
+fn cell(header: Header, cells: [Text], column: Column) -> Str {
+  place = header.places.get(Int(column)) else panic("a header has every column")
+  (cells.get(place) else panic("a row is as wide as its header")).trim()
 }
 
 fn read_height(text: Str) -> Height? { Height.of(try read_rounded<Meters>(text)) }
@@ -142,11 +158,12 @@ spec fn gathers_the_rows_read(now: Soundings, earlier: Soundings) -> Bool {
   }
 }
 
-// The reader came to the end of the text, and no row on the way was bad or was passed over.
+// The reader came to the end of the text, and no row on the way was bad or was passed over. Two
+// calls of `next` give no row: the one for the header, and the one at the end.
 spec fn has_read_every_row(text: Str) -> Bool {
-  csv.named_reader(text) returned _
+  csv.reader(text) returned _
     and last csv.Reader.next returned false
-    and after csv.named_reader returned _ { csv.Reader.next.calls.size == read_row.calls.size + 1 }
+    and after csv.reader returned _ { csv.Reader.next.calls.size == read_row.calls.size + 2 }
     and read_row never failed _
 }
 

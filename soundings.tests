@@ -151,14 +151,21 @@ test "a file has to have every column, in every row" {
   }
 }
 
+test "a row has to be as wide as the header, even if the cells that are used are there" {
+  row = each("A,2025-07-01T12:00:00Z,0,320", "A,2025-07-01T12:00:00Z,0,320,5,calm")
+  expect soundings_in("station,time,height_m,refractivity,note\n\n{row}") fails BadFile(bad)
+    and bad == BadFile { file: "a.csv", line: 3, fault: :not_csv(:wrong_cell_count) }
+}
+
 test "each missing column is named" {
   missing = each(Column.all)
   names = Column.all.filter(column => column != missing).map(column => column.name)
   expect soundings_in(names.join(",")) fails BadFile(bad) and bad.fault == :missing_column(missing)
 }
 
-test "two columns with one name are refused, since either could be meant" {
-  expect soundings_in("station,time,height_m,refractivity,Refractivity") fails BadFile {
+test "two columns with a name that's used are refused, since either could be meant" {
+  again = each("Refractivity", "height_m", " time", "station")
+  expect soundings_in("station,time,height_m,refractivity,{again}") fails BadFile {
     line: 1,
     fault: :not_csv(:duplicate_column),
     ..,
