@@ -29,6 +29,18 @@ test "case matters in a station's name, and spaces around it don't" {
   expect soundings_in(header + rows.join("\n")).by_station.keys() == ["Oslo", "OSLO", "Os lo"]
 }
 
+test "any kind of space around a cell or a column's name is ignored" {
+  space = each(" ", "\t", "\u{a0}", "\u{202f}", "\u{3000}")
+  row = "A,2025-07-01T12:00:00Z,0,320"
+  plain = soundings_in(header + row)
+  expect soundings_in(header + row.replace("A", "A{space}")) == plain
+
+  padded = [header.trim(), row].map(line => space + line.replace(",", "{space},{space}") + space)
+  expect soundings_in(padded.join("\n")) == plain
+  expect soundings_in(header + row.replace("A", space)) fails BadFile(bad)
+    and bad.fault == :bad_cell(:station)
+}
+
 test "launches that are a moment apart are different soundings" {
   rows = ["12:00:00", "12:00:00.5", "12:00:01"].map(clock => "A,2025-07-01T{clock}Z,0,320")
   expect soundings_in(header + rows.join("\n")).by_station["A"].size == 3
