@@ -9,5 +9,6 @@ import csv
 import grants
 import io
 import time
+import unicode
 
 part bending, gradient, seasons, percentiles, soundings, measure, folders, archive

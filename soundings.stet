@@ -76,7 +76,7 @@ fn Soundings.add(edit self, row: Row) {
 type Header { width: Size, places: List<Size> }
 
 fn read_header(cells: [Text]) -> Header fails Fault {
-  names = cells.map(name => name.trim().lower_ascii())
+  names = cells.map(name => unicode.trim(name).lower_ascii())
   var places = List<Size>()
   for column in Column.all {
     // Either could be meant.
@@ -108,7 +108,7 @@ fn read_row(header: Header, cells: [Text]) -> Row fails Fault {
 
 fn cell(header: Header, cells: [Text], column: Column) -> Str {
   place = header.places.get(Int(column)) else panic("a header has every column")
-  (cells.get(place) else panic("a row is as wide as its header")).trim()
+  unicode.trim(cells.get(place) else panic("a row is as wide as its header"))
 }
 
 fn read_height(text: Str) -> Height? { Height.of(try read_rounded<Meters>(text)) }
