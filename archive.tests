@@ -164,6 +164,18 @@ test "links that go round in circles lead to each folder once" {
   expect find_csv_files(grants.fake_folder().readable) == ["2025/b.csv", "a.csv", "current/c.csv"]
 }
 
+test "fifty years' folders may each have a link to the year before" {
+  for year in 1975..2025 {
+    put_sounding(".store/{year}/a.csv", "S{year}", 1, 0)
+    if year > 1975 {
+      file_details.make_symlink(system.any_path("../{year - 1}"), ".store/{year}/previous")
+    }
+  }
+
+  file_details.make_symlink(".store", "current")
+  expect read_disk().size == 50
+}
+
 test "hidden folders whose files have the same names and sizes are both read" {
   put_sounding(".a/all.csv", "A", 1, 0)
   put_sounding(".b/all.csv", "B", 1, 0)
