@@ -28,7 +28,8 @@ fn reachable(links: [Link]) -> Set<Place> {
   reached
 }
 
-test "each file that can be reached by plain names is found once, and no other" (links: Links) {
+// Each folder gets a file that says where it is. A link's name is a number.
+fn put_folders(links: [Link]) {
   for place in Place.all { Fs.write_file("{place.path}/all.csv", place.name) }
   for index, link in links {
     name = if link.is_hidden { ".{index}" } else { "{index}" }
@@ -37,10 +38,34 @@ test "each file that can be reached by plain names is found once, and no other" 
       system.any_path("{link.from.path}/{name}"),
     )
   }
+}
 
+test "each file that can be reached by plain names is found once, and no other" (links: Links) {
+  put_folders(links)
   folder = grants.fake_folder().readable
   expect find_csv_files(folder).map(file => folder.read_text(file)).sorted()
     == reachable(links).map(place => Text(place.name)).sorted()
+}
+
+// Whether a person could come to this folder through no more than `limit` links.
+fn is_within(limit: Int, place: Place, links: [Link]) -> Bool {
+  if limit < 0 { return false }
+  place is :top | :plain
+    or (place is :under_hidden and is_within(limit, :hidden, links))
+    or links.any(
+      link => link.to == place and not link.is_hidden and is_within(limit - 1, link.from, links)
+    )
+}
+
+// The system limits the links in a path, so a detour can put a file out of reach.
+test "no file is found through more links than it takes" (links: Links) {
+  put_folders(links)
+  folder = grants.fake_folder().readable
+  for file in find_csv_files(folder) {
+    place = Place.from_name(folder.read_text(file)) else panic("each file says where it is")
+    links_taken = file.split('/').list().count(name => name.to_int() is not none)
+    expect not is_within(links_taken - 1, place, links)
+  }
 }
 
 test "only a name that ends in .csv is a CSV file, and a dot only hides a name that it starts" {
