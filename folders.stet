@@ -6,7 +6,7 @@ part of refractivity
 // link's own name. A walk doesn't follow links, so it would miss a hidden folder that one leads to.
 fn find_csv_files(folder: grants.Readable) -> List<Text> {
   walked = folder.walk(name => not is_hidden(name)).filter(entry => not is_hidden(entry.name))
-  var pending = walked.filter(entry => entry.stat.kind is not :folder)
+  var pending = Deque.of(walked.filter(entry => entry.stat.kind is not :folder))
 
   // Links may go round in circles, so no folder is entered twice. The handle doesn't say where a
   // link leads, so a folder is known by its listing, which has the inode of each thing in it.
@@ -19,11 +19,14 @@ fn find_csv_files(folder: grants.Readable) -> List<Text> {
   }
 
   var files = List<Text>()
-  while pending.pop() is some(entry) {
+  while pending.pop_front() is some(entry) {
     if list_if_folder(folder, entry) is some(listing) {
       if not entered.add(listing) { continue }
       for inner in listing.filter(inner => not is_hidden(inner.name)) {
-        pending.push(io.Entry { name: "{entry.name}/{inner.name}", stat: inner.stat })
+        // A path may only go through so many links, so they wait until the ways with fewer are
+        // tried.
+        next = io.Entry { name: "{entry.name}/{inner.name}", stat: inner.stat }
+        if inner.stat.kind is :link { pending.push_back(next) } else { pending.push_front(next) }
       }
     } else if entry.name.lower_ascii().ends_with(".csv") {
       files.push(entry.name)
