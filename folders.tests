@@ -68,6 +68,36 @@ test "no file is found through more links than it takes" (links: Links) {
   }
 }
 
+// A disk on which everything has been written to since it was last listed.
+type BusyDisk { writes: Size = 0 }
+
+BusyDisk is Fs {
+  forward begin, read, write, list, stat_path, prefetch, mkdir, mkdir_above, rename, remove
+
+  fn list_with_stat(edit self, at: system.At) -> Fs.list_with_stat {
+    var listing = Fs.list_with_stat(at)
+    @writes += 1
+    if @writes > 1000 { panic("the search is going round in circles") }
+    if edit listing is :ok(entries) {
+      for edit entry in entries {
+        entry.stat.size += @writes
+        entry.stat.modified.seconds += @writes
+      }
+    }
+
+    listing
+  }
+}
+
+test "a link back to a folder isn't followed round while a file there is being written" {
+  Fs.write_file("a.csv", "")
+  Fs.write_file("download.log", "")
+  file_details.make_symlink(".", "self")
+  with Fs = BusyDisk {} {
+    expect find_csv_files(grants.fake_folder().readable) == ["a.csv"]
+  }
+}
+
 test "only a name that ends in .csv is a CSV file, and a dot only hides a name that it starts" {
   for name in ["a.csv.bak", "acsv", "a.tsv", "b.c/d.e.Csv", "b.csv"] { Fs.write_file(name, "") }
   expect find_csv_files(grants.fake_folder().readable) == ["b.c/d.e.Csv", "b.csv"]
