@@ -98,6 +98,13 @@ test "a link back to a folder isn't followed round while a file there is being w
   }
 }
 
+test "writing to files during the search doesn't change what's found" (links: Links) {
+  put_folders(links)
+  folder = grants.fake_folder().readable
+  at_rest = find_csv_files(folder)
+  with Fs = BusyDisk {} { expect find_csv_files(folder) == at_rest }
+}
+
 test "only a name that ends in .csv is a CSV file, and a dot only hides a name that it starts" {
   for name in ["a.csv.bak", "acsv", "a.tsv", "b.c/d.e.Csv", "b.csv"] { Fs.write_file(name, "") }
   expect find_csv_files(grants.fake_folder().readable) == ["b.c/d.e.Csv", "b.csv"]
