@@ -9,19 +9,19 @@ fn find_csv_files(folder: grants.Readable) -> List<Text> {
   var pending = Deque.of(walked.filter(entry => entry.stat.kind is not :folder))
 
   // Links may go round in circles, so no folder is entered twice. The handle doesn't say where a
-  // link leads, so a folder is known by its listing, which has the inode of each thing in it.
-  var entered = Set<List<io.Entry>>()
+  // link leads, so a folder is known by its contents.
+  var entered = Set<Contents>()
   if pending.any(entry => entry.stat.kind is :link) {
-    entered.add(folder.list("."))
+    entered.add(contents_of(folder.list(".")))
     for entry in walked {
-      if entry.stat.kind is :folder { entered.add(folder.list(entry.name)) }
+      if entry.stat.kind is :folder { entered.add(contents_of(folder.list(entry.name))) }
     }
   }
 
   var files = List<Text>()
   while pending.pop_front() is some(entry) {
     if list_if_folder(folder, entry) is some(listing) {
-      if not entered.add(listing) { continue }
+      if not entered.add(contents_of(listing)) { continue }
       for inner in listing.filter(inner => not is_hidden(inner.name)) {
         // A path may only go through so many links, so they wait until the ways with fewer are
         // tried.
@@ -34,6 +34,21 @@ fn find_csv_files(folder: grants.Readable) -> List<Text> {
   }
 
   files.sorted()
+}
+
+// Which file, folder or link an entry is. Unlike a size or a time, that stays the same while it's
+// written to.
+type Identity { device: Int, inode: Int }
+
+fn identity_of(entry: io.Entry) -> Identity {
+  Identity { device: entry.stat.device, inode: entry.stat.inode }
+}
+
+// The name of each thing in a folder, and which thing it is.
+type Contents = List<(Text, Identity)>
+
+fn contents_of(listing: [io.Entry]) -> Contents {
+  listing.map(entry => (entry.name, identity_of(entry)))
 }
 
 // Such as .git, or the ._name.csv that macOS puts beside a file.
