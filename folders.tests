@@ -68,8 +68,9 @@ test "no file is found through more links than it takes" (links: Links) {
   }
 }
 
-// A disk on which everything has been written to since it was last listed.
-type BusyDisk { writes: Size = 0 }
+// A disk on which everything has been written to since it was last listed. With `adds_files`, each
+// folder has a new file too.
+type BusyDisk { adds_files: Bool = false, writes: Size = 0 }
 
 BusyDisk is Fs {
   forward begin, read, write, list, stat_path, prefetch, mkdir, mkdir_above, rename, remove
@@ -82,6 +83,11 @@ BusyDisk is Fs {
       for edit entry in entries {
         entry.stat.size += @writes
         entry.stat.modified.seconds += @writes
+      }
+
+      if @adds_files and entries.first() is some(entry) {
+        stat = io.Stat { ..entry.stat, kind: :file, inode: 1_000_000 + @writes }
+        entries.push(io.Entry { name: "part-{@writes}.tmp", stat })
       }
     }
 
@@ -103,6 +109,15 @@ test "writing to files during the search doesn't change what's found" (links: Li
   folder = grants.fake_folder().readable
   at_rest = find_csv_files(folder)
   with Fs = BusyDisk {} { expect find_csv_files(folder) == at_rest }
+}
+
+test "a circle of links fails the search at once if files keep being added to it" {
+  Fs.write_file("a.csv", "")
+  file_details.make_symlink(".", "here")
+  file_details.make_symlink(".", "self")
+  with Fs = BusyDisk { adds_files: true } {
+    expect find_csv_files(grants.fake_folder().readable) fails io.Error { reason: :changed, .. }
+  }
 }
 
 test "only a name that ends in .csv is a CSV file, and a dot only hides a name that it starts" {
