@@ -120,6 +120,23 @@ test "a circle of links fails the search at once if files keep being added to it
   }
 }
 
+test "while files are being added, the search finds every file or says why it can't" (
+  links: Links,
+) {
+  put_folders(links)
+  folder = grants.fake_folder().readable
+  with Fs = BusyDisk { adds_files: true } {
+    files = find_csv_files(folder) catch io.Error { reason: :changed, .. } {
+      // If the only links lead from the top to other folders, none can be met twice.
+      expect links.any(link => link.from is not :top or link.to is :top)
+      return
+    }
+
+    expect Set.of(files.map(file => folder.read_text(file)))
+      == Set.of(reachable(links).map(place => Text(place.name)))
+  }
+}
+
 test "only a name that ends in .csv is a CSV file, and a dot only hides a name that it starts" {
   for name in ["a.csv.bak", "acsv", "a.tsv", "b.c/d.e.Csv", "b.csv"] { Fs.write_file(name, "") }
   expect find_csv_files(grants.fake_folder().readable) == ["b.c/d.e.Csv", "b.csv"]
