@@ -8,21 +8,18 @@ fn find_csv_files(folder: grants.Readable) -> List<Text> {
   walked = folder.walk(name => not is_hidden(name)).filter(entry => not is_hidden(entry.name))
   var pending = Deque.of(walked.filter(entry => entry.stat.kind is not :folder))
 
-  // Links may go round in circles, so no folder is entered twice. The handle doesn't say where a
-  // link leads, so a folder is known by its contents.
-  var entered = Set<Contents>()
+  var visits = Visits {}
   if pending.any(entry => entry.stat.kind is :link) {
-    entered.add(contents_of(folder.list(".")))
+    visits.entered.add(contents_of(folder.list(".")))
     for entry in walked {
-      if entry.stat.kind is :folder { entered.add(contents_of(folder.list(entry.name))) }
+      if entry.stat.kind is :folder { visits.entered.add(contents_of(folder.list(entry.name))) }
     }
   }
 
   var files = List<Text>()
   while pending.pop_front() is some(entry) {
     if list_if_folder(folder, entry) is some(listing) {
-      if not entered.add(contents_of(listing)) { continue }
-      for inner in listing.filter(inner => not is_hidden(inner.name)) {
+      for inner in visits.enter(folder, entry, listing).filter(inner => not is_hidden(inner.name)) {
         // A path may only go through so many links, so they wait until the ways with fewer are
         // tried.
         next = io.Entry { name: "{entry.name}/{inner.name}", stat: inner.stat }
@@ -34,6 +31,45 @@ fn find_csv_files(folder: grants.Readable) -> List<Text> {
   }
 
   files.sorted()
+}
+
+// Links may go round in circles, so the search remembers where it has been. The handle doesn't say
+// where a link leads, so a folder is known by its contents.
+type Visits { entered: Set<Contents> = Set(), first_by_link: Map<Identity, Visit> = Map() }
+
+type Visit { name: Text, contents: Contents }
+
+// Returns the part of the listing that's still to be searched. It's of the folder that `way_in` is,
+// or leads to.
+fn Visits.enter(
+  edit self,
+  folder: grants.Readable,
+  way_in: io.Entry,
+  listing: [io.Entry],
+) -> List<io.Entry> {
+  contents = contents_of(listing)
+  if not @entered.add(contents) { return [] }
+  if way_in.stat.kind is :link { @check_not_circling(folder, way_in, contents) }
+  listing.list()
+}
+
+// A folder that's being filled looks new every time, so a link back to it could be followed for
+// ever.
+fn Visits.check_not_circling(
+  edit self,
+  folder: grants.Readable,
+  link: io.Entry,
+  contents: Contents,
+) {
+  first = @first_by_link.get(identity_of(link)) else {
+    @first_by_link[identity_of(link)] = Visit { name: link.name, contents }
+    return
+  }
+
+  // If that one is as it was, this is another folder, and the link has two names.
+  if contents_of(folder.list(first.name)) != first.contents {
+    fail io.Error { path: first.name, reason: :changed }
+  }
 }
 
 // Which file, folder or link an entry is. Unlike a size or a time, that stays the same while it's
