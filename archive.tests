@@ -184,6 +184,18 @@ test "hidden folders whose files have the same names and sizes are both read" {
   expect read_disk().keys() == ["A", "B"]
 }
 
+test "folders that were copied with hard links are both read, if their links lead apart" {
+  put_sounding(".a/raw/all.csv", "A", 1, 0)
+  put_sounding(".b/raw/all.csv", "B", 1, -200)
+  io.make_folders(".a/pub")
+  io.make_folders(".b/pub")
+  file_details.make_symlink("../raw/all.csv", ".a/pub/all.csv")
+  file_details.make_hard_link(".a/pub/all.csv", ".b/pub/all.csv")
+  file_details.make_symlink(".a/pub", "a")
+  file_details.make_symlink(".b/pub", "b")
+  expect outline(read_disk()) == "A [k = 1.000]; B [ducting]"
+}
+
 test "a handle to some of a folder's files reads just those" {
   put_sounding("granted/2025/a.csv", "A", 1, 0)
   put_sounding("granted/2025/b.csv", "B", 1, 0)
