@@ -68,6 +68,45 @@ test "no file is found through more links than it takes" (links: Links) {
   }
 }
 
+type WayIn = plain | link_to_copy | link_to_pub | unreachable
+
+data Snapshot { way_in: WayIn, has_own_file: Bool }
+type Snapshots = List<Snapshot> where it.size <= 4
+
+// Each is what `cp -al` makes of a template, whose pub/ has links to a file, a folder and itself.
+test "every copy of a folder is searched, though its links are hard links to the template's" (
+  snapshots: Snapshots,
+) {
+  io.make_folders(".template")
+  file_details.make_symlink("../.raw/a.csv", ".template/a.csv")
+  file_details.make_symlink("../.raw/more", ".template/more")
+  file_details.make_symlink(".", ".template/self")
+
+  var expected = Set<Text>()
+  for index, snapshot in snapshots {
+    root = if snapshot.way_in is :plain { "{index}" } else { ".{index}" }
+    var files: List<Text> = ["{root}/.raw/a.csv", "{root}/.raw/more/b.csv"]
+    if snapshot.has_own_file { files.push("{root}/pub/c.csv") }
+    for file in files { Fs.write_file(file, file) }
+    if snapshot.way_in is not :unreachable { expected.extend(files) }
+
+    published = system.any_path("{root}/pub")
+    io.make_folders(published)
+    for name in ["a.csv", "more", "self"] {
+      file_details.make_hard_link(".template/{name}", "{published}/{name}")
+    }
+
+    match snapshot.way_in {
+      :link_to_copy => file_details.make_symlink(system.any_path(root), "./{index}")
+      :link_to_pub => file_details.make_symlink(published, "./{index}")
+      :plain | :unreachable => {}
+    }
+  }
+
+  folder = grants.fake_folder().readable
+  expect Set.of(find_csv_files(folder).map(file => folder.read_text(file))) == expected
+}
+
 // A disk on which everything has been written to since it was last listed. With `adds_files`, each
 // folder has a new file too.
 type BusyDisk { adds_files: Bool = false, writes: Size = 0 }
