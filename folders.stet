@@ -35,7 +35,11 @@ fn find_csv_files(folder: grants.Readable) -> List<Text> {
 
 // Links may go round in circles, so the search remembers where it has been. The handle doesn't say
 // where a link leads, so a folder is known by its contents.
-type Visits { entered: Set<Contents> = Set(), first_by_link: Map<Identity, Visit> = Map() }
+type Visits {
+  entered: Set<Contents> = Set(),
+  reentered: Set<(Identity, Contents)> = Set(),
+  first_by_link: Map<Identity, Visit> = Map(),
+}
 
 type Visit { name: Text, contents: Contents }
 
@@ -48,9 +52,16 @@ fn Visits.enter(
   listing: [io.Entry],
 ) -> List<io.Entry> {
   contents = contents_of(listing)
-  if not @entered.add(contents) { return [] }
-  if way_in.stat.kind is :link { @check_not_circling(folder, way_in, contents) }
-  listing.list()
+  if @entered.add(contents) {
+    if way_in.stat.kind is :link { @check_not_circling(folder, way_in, contents) }
+    return listing.list()
+  }
+
+  // A copy that's made of hard links has the same contents, but its links may lead elsewhere. So
+  // they're followed once more for each way in. A folder that holds a folder can't be such a copy.
+  links = listing.filter(entry => entry.stat.kind is :link)
+  may_be_a_copy = not links.is_empty() and not listing.any(entry => entry.stat.kind is :folder)
+  if may_be_a_copy and @reentered.add((identity_of(way_in), contents)) { links } else { [] }
 }
 
 // A folder that's being filled looks new every time, so a link back to it could be followed for
