@@ -202,6 +202,19 @@ test "a handle to some of a folder's files reads just those" {
   expect read_archive(grants.readable_files("granted", ["2025/a.csv"], 1000)).keys() == ["A"]
 }
 
+test "a handle's limit on size doesn't apply to a link that isn't read" {
+  put_sounding("a.csv", "A", 1, 0)
+  Fs.write_file("raw.zip", "x".repeat(5000))
+  file_details.make_symlink("raw.zip", "latest.zip")
+  folder = grants.fake_folder().with_max_file_size(1000)
+  expect read_archive(folder.readable).keys() == ["A"]
+
+  file_details.make_symlink("raw.zip", "b.csv")
+  expect read_archive(folder.readable) fails :unreadable(error)
+    and error.path == "b.csv"
+    and error.reason == :too_large
+}
+
 test "a failing disk gives a failure or the whole archive, and never a part of it" {
   put_sounding("a.csv", "A", 1, 0)
   put_sounding("2025/b.csv", "A", 2, -200)
