@@ -206,3 +206,28 @@ test "a link to another kind of file is passed over, even if that can't be read"
   file_details.make_symlink("notes.txt", "latest")
   expect find_csv_files(grants.fake_folder().readable).is_empty()
 }
+
+test "a link to any file gives the same read as that file would under the link's name" {
+  (name, size, mode) = (each("b.csv", "b.zip"), each(0, 100, 5000), each(0o644, 0))
+  is_pipe = each(false, true)
+  text = "station,time,height_m,refractivity\nB,2025-07-01T12:00:00Z,0,320" + "\n".repeat(5000)
+  for path in [system.any_path("direct/{name}"), system.any_path("linked/.file")] {
+    Fs.write_file("{path.display()}", text.first_bytes(size))
+    if is_pipe {
+      io.remove(path)
+      file_details.make_pipe(path, mode)
+    }
+
+    file_details.chmod(path, mode)
+  }
+
+  file_details.make_symlink(".file", system.any_path("linked/{name}"))
+  limit = each(1000, 1_000_000)
+  expect outcome_of("linked", limit) == outcome_of("direct", limit)
+}
+
+fn outcome_of(folder: Path, max_file_size: Int) -> Text {
+  handle = grants.writable(folder).with_max_file_size(max_file_size)
+  found = read_archive_lossy(handle.readable) catch error { return "{error}" }
+  "{found}"
+}
