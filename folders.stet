@@ -114,7 +114,10 @@ fn list_if_folder(folder: grants.Readable, entry: io.Entry) -> List<io.Entry>? {
 }
 
 // A link to a file isn't a folder, but nor is one to a.csv/2024, which leads to nothing. The file
-// only has to be there, so it may be a pipe, or one that can't be read.
+// only has to be there, so it may be a pipe, or one that can't be read or is too large to.
 fn check_link_has_target(folder: grants.Readable, link: Str) {
-  _ = folder.read_bytes_at(link, 0, 0) catch io.Error { reason: :not_file | :denied, .. } {}
+  _ = folder.read_bytes_at(link, 0, 0) catch io.Error {
+    reason: :not_file | :denied | :too_large,
+    ..,
+  } {}
 }
