@@ -20,6 +20,12 @@ test "each month is in its season" {
   expect seasons.map(season => Int(season)) == [0, 0, 1, 1, 1, 2, 2, 2, 3, 3, 3, 0]
 }
 
+test "a July is in its season after the year 9999, and before the year 0" {
+  july =
+    each(profile_on("9999-07-15", 0).time + 24h * 366, profile_on("0000-07-15", 0).time - 24h * 365)
+  expect Profile { time: july, gradient: 0 }.season() == :jun_to_aug
+}
+
 test "a report pools the years, and leaves out ducting and other seasons" {
   profiles = [
     profile_on("2023-07-01", -78.5),
