@@ -26,6 +26,30 @@ test "a July is in its season after the year 9999, and before the year 0" {
   expect Profile { time: july, gradient: 0 }.season() == :jun_to_aug
 }
 
+// A Moment goes about 18,000 years each side of 1970.
+type FarYear = Int where -16_000 <= it <= 20_000
+
+fn is_leap(year: Int) -> Bool { year % 4 == 0 and (year % 100 != 0 or year % 400 == 0) }
+
+fn days_in(years: Int, first: Int) -> Int {
+  List.filled_by(years, i => if is_leap(first + i) { 366 } else { 365 }).sum()
+}
+
+test "the seasons start on the same days in every year that a time can be in" (year: FarYear) {
+  new_year = if year >= 1970 { days_in(year - 1970, 1970) } else { -days_in(1970 - year, year) }
+  march = Moment.epoch() + 24h * (new_year + 59 + Int(is_leap(year)))
+  (days_later, ended, started): (Int, Season, Season) = each(
+    (0, :dec_to_feb, :mar_to_may),
+    (92, :mar_to_may, :jun_to_aug),
+    (184, :jun_to_aug, :sep_to_nov),
+    (275, :sep_to_nov, :dec_to_feb),
+  )
+
+  start = march + 24h * days_later
+  expect Profile { time: start - 1us, gradient: 0 }.season() == ended
+  expect Profile { time: start, gradient: 0 }.season() == started
+}
+
 test "a report pools the years, and leaves out ducting and other seasons" {
   profiles = [
     profile_on("2023-07-01", -78.5),
