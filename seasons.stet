@@ -24,15 +24,26 @@ pub table Season | label: Str {
 
 // Goes by the date in UTC.
 pub fn Profile.season(self) -> Season uses nothing {
-  claim Int(result) == time.date(@time).month % 12 / 3
+  claim Int(result) == month_of(@time) % 12 / 3
 
-  match time.date(@time).month {
+  match month_of(@time) {
     12 | 1 | 2 => :dec_to_feb
     3..=5 => :mar_to_may
     6..=8 => :jun_to_aug
     9..=11 => :sep_to_nov
   }
 }
+
+// `time.date` stops at the years 0 and 9999, and a Moment doesn't. The calendar repeats every 400
+// years.
+fn month_of(moment: Moment) -> time.Month {
+  claim if time.min_millis <= moment.ms() <= time.max_millis { result == time.date(moment).month }
+
+  if time.min_millis <= moment.ms() <= time.max_millis { return time.date(moment).month }
+  time.date(Moment.from_ms(moment.ms().floor_mod(ms_in_400_years))).month
+}
+
+const ms_in_400_years = 146_097 * 24 * 3_600_000
 
 // `k_factors` has the k of each profile that isn't ducting, lowest first. `ducting_count` is the
 // number that were left out.
