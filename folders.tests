@@ -107,6 +107,13 @@ test "every copy of a folder is searched, though its links are hard links to the
   expect Set.of(find_csv_files(folder).map(file => folder.read_text(file))) == expected
 }
 
+test "a folder with a folder in it is no copy, so its links are followed only once" {
+  Fs.write_file(".store/a.csv", "")
+  file_details.make_symlink(".store/a.csv", "a.csv")
+  file_details.make_symlink(".", "self")
+  expect find_csv_files(grants.fake_folder().readable) == ["a.csv"]
+}
+
 // A disk on which everything has been written to since it was last listed. With `adds_files`, each
 // folder has a new file too.
 type BusyDisk { adds_files: Bool = false, writes: Size = 0 }

@@ -226,6 +226,14 @@ test "a quote that's never closed is refused, and doesn't swallow the rows after
   expect soundings_in(text) fails BadFile(bad) and "{bad}" == "a.csv, line 2: a quote isn't closed"
 }
 
+test "spaces may be inside a cell's quotes, but not outside them" {
+  rest = ",2025-07-01T12:00:00Z,0,320"
+  expect soundings_in(header + `" A "` + rest).by_station.keys() == ["A"]
+
+  (station, kind): (Str, csv.ErrorKind) = each((` "A"`, :bare_quote), (`"A" `, :text_after_quote))
+  expect soundings_in(header + station + rest) fails BadFile(bad) and bad.fault == :not_csv(kind)
+}
+
 test "no text makes the reader panic" (cells: (Text, Text, Text), rest: Text) {
   _ = soundings_in("{header}{cells.0},2025-07-01T12:00:00Z,{cells.1},{cells.2}\n{rest}") catch _ {}
 }

@@ -1,5 +1,5 @@
 #!/bin/sh
-# Runs the built demo on real folders: its own, one with links, and a large one.
+# Runs the built demo on real folders: its own, some with links, and large ones.
 set -e
 work=$(mktemp -d)
 trap 'rm -rf "$work"' EXIT
@@ -44,6 +44,17 @@ ln -s .store "$work/linked/current"
 ln -s .. "$work/linked/.store/up"
 "$work/demo" "$work/linked" | diff - demo/expected.txt
 
+# The two folders of links are hard-linked copies, which lead to different stations.
+mkdir -p "$work/copies/.a/pub" "$work/copies/.b"
+cp demo/soundings/harbor.csv "$work/copies/.a/all.csv"
+cp "$work/other/other.csv" "$work/copies/.b/all.csv"
+ln -s ../all.csv "$work/copies/.a/pub/all.csv"
+mkdir "$work/copies/.b/pub"
+ln -P "$work/copies/.a/pub/all.csv" "$work/copies/.b/pub/all.csv"
+ln -s .a/pub "$work/copies/a"
+ln -s .b/pub "$work/copies/b"
+test "$("$work/demo" "$work/copies" | grep -cx -e HARBOR -e OTHER)" = 2
+
 # Nothing writes to this pipe, so reading it would never end.
 mkfifo "$work/granted/pipe.csv"
 expect_refusal pipe.csv
@@ -61,3 +72,23 @@ awk 'BEGIN {
 "$work/demo" "$work/large" >"$work/out"
 report="8100 used, 300 left out as ducting; k at 99.9% 1.256, 99% 1.256, 90% 1.276, 50% 1.401, 10% 1.554"
 test "$(grep -cF "$report" "$work/out")" = 4
+
+# The same soundings, with a file for each, and a folder for each year that links to the one before.
+mkdir -p "$work/filed/.store"
+ln -s .store "$work/filed/current"
+for year in $(seq 1975 2024); do
+  mkdir "$work/filed/.store/$year"
+  test "$year" = 1975 || ln -s "../$((year - 1))" "$work/filed/.store/$year/previous"
+done
+
+awk -F, -v store="$work/filed/.store" '
+  NR == 1 { header = $0; next }
+  $2 != launch {
+    if (file) close(file)
+    launch = $2
+    file = store "/" substr(launch, 1, 4) "/" substr(launch, 1, 13) ".csv"
+    print header >file
+  }
+  { print >file }
+' "$work/large/long.csv"
+"$work/demo" "$work/filed" | diff - "$work/out"
