@@ -4,8 +4,14 @@
 SPEC.md leaves these open. Each says what the package does today.
 - **What format is the archive in?** CSV files that give refractivity by height. Working refractivity out from pressure, temperature and humidity is left to whoever fills the archive.
 - **What about a sounding that has no gradient,** such as one that stops below a kilometer? It can be neither a k nor ducting, so it fails the read. A caller can ask to go on without it, and is then told of each one.
+- **What if a sounding has lost its ground level?** Its lowest level is taken as the ground, however high that is. So rows at just 9,000 and 10,000 m give a k that counts like any other. The alternative is to skip a sounding that starts well above its station's others, which needs a limit.
+- **How far apart may levels be?** Any distance. Levels at 0, 500 and 9,999 m give a gradient, though it's mostly a guess and can hide a duct. Only a mark that's out of range is refused, so a height of 9999 or a refractivity of 0 or 99.9 is taken as measured. The alternative is a limit on the gap.
+- **Should a file have to end with a line break?** It needn't, as in RFC 4180. So if it's cut off inside its last number, 360 is read as 36, and that sounding may be called ducting. Requiring one would catch that, but refuse some good files.
+- **Should compressed files be refused?** A name such as 2024.csv.gz is passed over like any other that doesn't end in `.csv`, so its soundings are left out without a word.
+- **Should spaces outside a cell's quotes be allowed,** as in `A, "calm, clear"`? They make the file bad, since that could be two cells or three. Repairing every file first makes a read over twice as slow.
 - **Is a thin duct ducting?** Only the gradient over the whole lowest kilometer counts. A trapping layer inside it isn't reported if that gradient is above the threshold.
 - **Is a link to a hidden folder part of the archive?** Yes, if the link's own name isn't hidden. Passing it over would lose its soundings without a word.
+- **Should links to folders be refused instead?** The handle doesn't say where a link leads, so a folder is known by what's in it, and that leaves a gap. Soundings can be missed if a folder holds only hard links to the same things as another, some of them to links, and the only way into it is a hard-linked link too. It's also slow if many links lead to folders of links: 60 that all link to one another take about 20 s. Refusing would end both, but also `current -> .store`.
 - **Which threshold, seasons and percentiles?** The threshold is -157 N-units per km. Seasons are December to February and so on, with all years pooled. The percentiles are the k that's reached in 99.9%, 99%, 90%, 50% and 10% of profiles.
 
 ## Rules that must always hold
@@ -19,9 +25,11 @@ SPEC.md leaves these open. Each says what the package does today.
 ## Other rules
 - A profile's season goes by its date in UTC. A time has to be in RFC 3339 form, with a `Z` or an offset.
 - A number that's halfway between two thousandths is rounded away from zero. The limits on a cell apply after rounding.
-- The top of the kilometer is interpolated between the nearest levels, however far apart they are.
+- The top of the kilometer is interpolated between the nearest levels.
 - A row that's repeated counts once. Two refractivities at one height leave a sounding with no gradient only if that's the ground, or a nearest level to the top of the kilometer.
-- Files and folders whose names start with a dot are passed over. Case doesn't matter in `.csv` or in a column's name, but it does in a station's. Spaces around a cell are ignored.
+- Files and folders whose names start with a dot are passed over. Case doesn't matter in `.csv` or in a column's name, but it does in a station's. Spaces of any kind around a cell's text are ignored. Otherwise, stations are the same only if their names have the same characters.
+- Only the four columns that are used have to have names of their own. Every row has to have as many cells as the header.
 - A link counts as the file or folder that it leads to, under the link's own name. So `current -> .store` is read, though `.store` alone wouldn't be. A link that leads out of the folder, or to nothing, fails the read.
+- If files keep being added to a folder that the search comes back to through a link, the read may fail, and says that it has changed.
 - A folder with no soundings fails the read. So does a bad or unreadable file, even if the read is lossy. A file with just a header adds nothing, and an empty one is bad.
 - Stations come in order of name, and profiles in order of time. A skipped sounding is in no season's counts.

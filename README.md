@@ -49,7 +49,7 @@ HARBOR,2025-01-10T00:00:00Z,760,290.1
 HARBOR,2025-01-10T00:00:00Z,1450,263.0
 ```
 
-A sounding's lowest level is taken as the ground, and it has to reach a kilometer above that. Heights are from -500 to 60,000 m and refractivities from 0 to 600 N-units, so a blank or a mark such as -9999 is refused. Leave out a level that has no value. Numbers are read to the nearest thousandth.
+A sounding's lowest level is taken as the ground, and it has to reach a kilometer above that. Heights are from -500 to 60,000 m and refractivities from 0 to 600 N-units, so a blank or a mark such as -9999 is refused. A mark that's in range isn't, so leave out a level that has no value. If that's the ground, leave out the whole sounding. Numbers are read to the nearest thousandth.
 
 The levels are held in memory during a read. An archive of 770 MB, with 438,000 soundings, took 2.4 s and 540 MB.
 
@@ -91,6 +91,7 @@ The proofs start from the list of files that was found, and from the station, ti
 The compiler checks that the package reaches files only by listing and reading through the handle that it's given. That handle checks on every call that a name or a link stays inside the folder, which is tested on a real disk too.
 
 These are only tested:
-- **Finding the files,** with hidden names, links and a failing disk. Generated links between folders are compared with a plain model.
-- **Reading a row:** splitting the CSV text, and each cell's form, limits and rounding. So it's only tested that a good file is accepted, and that a bad one's line and column are named.
+- **Finding the files,** with hidden names, links, hard-linked copies, and a disk that fails or is being written to. Generated links between folders are compared with a plain model. NOTES.md has one rare layout of hard links in which files can be missed.
+- **Reading a row:** splitting the CSV text, finding its columns, and each cell's form, limits and rounding. So it's only tested that a good file is accepted, and that a bad one's line and column are named.
+- **The season of a time outside the years 0 to 9999,** which no archive can hold.
 - **The printed text and the fake archive.**

@@ -4,6 +4,7 @@ part of refractivity
 
 // Returns the names in order. A link counts as the file or folder that it leads to, under the
 // link's own name. A walk doesn't follow links, so it would miss a hidden folder that one leads to.
+// A file that links lead to may be there under several names.
 fn find_csv_files(folder: grants.Readable) -> List<Text> {
   walked = folder.walk(name => not is_hidden(name)).filter(entry => not is_hidden(entry.name))
   var pending = Deque.of(walked.filter(entry => entry.stat.kind is not :folder))
@@ -59,6 +60,7 @@ fn Visits.enter(
 
   // A copy that's made of hard links has the same contents, but its links may lead elsewhere. So
   // they're followed once more for each way in. A folder that holds a folder can't be such a copy.
+  // Careful: this can miss a copy whose only way in is itself a hard-linked link (see NOTES.md).
   links = listing.filter(entry => entry.stat.kind is :link)
   may_be_a_copy = not links.is_empty() and not listing.any(entry => entry.stat.kind is :folder)
   if may_be_a_copy and @reentered.add((identity_of(way_in), contents)) { links } else { [] }
@@ -77,7 +79,7 @@ fn Visits.check_not_circling(
     return
   }
 
-  // If that one is as it was, this is another folder, and the link has two names.
+  // If the first folder is as it was, this is another one, and the link has two names.
   if contents_of(folder.list(first.name)) != first.contents {
     fail io.Error { path: first.name, reason: :changed }
   }
@@ -114,7 +116,7 @@ fn list_if_folder(folder: grants.Readable, entry: io.Entry) -> List<io.Entry>? {
 }
 
 // A link to a file isn't a folder, but nor is one to a.csv/2024, which leads to nothing. The file
-// only has to be there, so it may be a pipe, or one that can't be read or is too large to.
+// only has to be there, so it may be a pipe, or be unreadable or too large.
 fn check_link_has_target(folder: grants.Readable, link: Str) {
   _ = folder.read_bytes_at(link, 0, 0) catch io.Error {
     reason: :not_file | :denied | :too_large,
