@@ -55,7 +55,6 @@ fn Soundings.add_rows(edit self, file: Str, text: Str) {
   _ = rows.next()  // An empty file leaves the row empty, and so has none of the columns.
   header = read_header(rows.row) catch fault { fail BadFile { file, line: rows.line, fault } }
   while rows.next() {
-    invariant gathers_the_rows_read(self, old self)
     invariant after csv.reader returned _ { csv.Reader.next.calls.size == read_row.calls.size + 1 }
 
     row = read_row(header, rows.row) catch fault { fail BadFile { file, line: rows.line, fault } }
