@@ -1,0 +1,83 @@
+import system { FakeDisk }
+
+with Fs, Disk, FileInfo, FileControl = FakeDisk.new()
+
+// Each sounding's heights and refractivities.
+type Flights = List<List<(Height, Refractivity)>>
+
+// The soundings are a day apart, from the start of 2025.
+fn rows_of(station: Str, flights: Flights) -> Text {
+  var rows = ""
+  for day, levels in flights {
+    for (height, refractivity) in levels {
+      rows.add("{station},{launch_on(day)},{height},{refractivity}\n")
+    }
+  }
+
+  rows
+}
+
+fn launch_on(day: Int) -> Moment {
+  time.Date { year: 2025, month: 1, day: 1 }.start_of_day() + 24h * day
+}
+
+fn put_rows(name: Str, rows: Str) {
+  Fs.write_file(name, "station,time,height_m,refractivity\n{rows}")
+}
+
+fn read_lossy() -> LossyArchive { read_archive_lossy(grants.fake_folder().readable) }
+
+fn k_factors_at(station: Str) -> List<KFactor> {
+  summarize(read_lossy().archive[station], :dec_to_feb).k_factors
+}
+
+fn reasons() -> List<Text> {
+  read_lossy().skipped.map(bad => "{bad.station} {time.date(bad.time).day}: {bad.flaw}")
+}
+
+test "a sounding that has lost its low levels has no gradient" {
+  put_rows("a.csv", rows_of("A", [
+    [(12, 320), (1012, 280)],
+    [(12, 320), (1012, 275)],
+    [(9000, 104), (10_000, 92)],
+  ]))
+  message = "the sounding from A at 2025-01-03T00:00:00.000Z has no gradient: "
+    + "it starts at 9000 m, but its station's ground is at 12 m"
+
+  expect "{summarize(read_lossy().archive["A"], :dec_to_feb)}"
+    == "Dec-Feb: 2 used, 0 left out as ducting; "
+      + "k at 99.9% 1.341, 99% 1.341, 90% 1.341, 50% 1.401, 10% 1.401"
+  expect read_lossy().skipped.map(bad => "{bad}") == [message]
+  expect read_archive(grants.fake_folder().readable) fails ArchiveError(error)
+    and "{error}" == message
+}
+
+test "a sounding may start 100 m above or below the ground, and no further" {
+  starts: List<Height> = [99.999, 100, 200, 200, 200, 300, 300.001]
+  put_rows("a.csv", rows_of("A", starts.map(start => [(start, 320), (start + 1000, 280)])))
+  expect reasons() == [
+    "A 1: it starts at 99.999 m, but its station's ground is at 200 m",
+    "A 7: it starts at 300.001 m, but its station's ground is at 200 m",
+  ]
+  expect k_factors_at("A") == [1.341, 1.341, 1.341, 1.341, 1.341]
+}
+
+test "each station has its own ground, which is the lower of the middle two starts" {
+  put_rows(
+    "a.csv",
+    rows_of("A", [[(760, 290), (1760, 255)], [(12, 320), (1012, 280)]])
+      + rows_of("B", [[(9000, 104), (10_000, 92)]]),
+  )
+  expect reasons() == ["A 1: it starts at 760 m, but its station's ground is at 12 m"]
+  expect k_factors_at("A") == [1.341] and k_factors_at("B") == [1.082]
+}
+
+test "soundings that have no gradient count toward the ground, whichever file they're in" {
+  put_rows("a.csv", rows_of("A", [[], [], [(500, 300), (1500, 260)]]))
+  put_rows("b.csv", rows_of("A", [[(-0.5, 320)], [(-0.5, 320), (-0.5, 321), (999.5, 280)]]))
+  expect reasons() == [
+    "A 1: it doesn't reach a kilometer above its lowest level",
+    "A 2: it has two refractivities at -0.5 m",
+    "A 3: it starts at 500 m, but its station's ground is at -0.5 m",
+  ]
+}
