@@ -88,6 +88,17 @@ pub fn read_archive_lossy(folder: grants.Readable) -> LossyArchive fails Archive
     }
   }
 
+  // No k and no duct comes from air that a link wouldn't pass through.
+  claim if succeeds {
+    every read_soundings returned soundings {
+      every station, profiles in result.archive {
+        soundings.by_station.get(station) is some(by_time) and every profile in profiles {
+          by_time.get(profile.time) is some(levels) and starts_near_the_ground(levels, by_time)
+        }
+      }
+    }
+  }
+
   soundings = read_soundings(folder) catch error {
     match error {
       io.Error(cause) => fail ArchiveError.unreadable(cause)

@@ -136,6 +136,17 @@ spec fn is_skipped_from(bad: BadSounding, by_time: Launches) -> Bool {
   by_time.get(bad.time) is some(levels) and gradient_of(levels) fails flaw and flaw == bad.flaw
 }
 
+// The median of the station's starts is within 100 m of this one: at least half of them are no more
+// than that above it, and fewer than half are further below it.
+spec fn starts_near_the_ground(levels: [Level], by_time: Launches) -> Bool {
+  starts = by_time.values().map(other => start_of(other))
+  2 * starts.count(start => start <= start_of(levels) + 100_000) >= by_time.size
+    and 2 * starts.count(start => start < start_of(levels) - 100_000) < by_time.size
+}
+
+// The lowest height, in thousandths of a meter.
+spec fn start_of(levels: [Level]) -> Int { levels.map(level => level.height.units).min() else 0 }
+
 // None goes missing or counts twice, whatever makes a sounding usable.
 spec fn counts_add_up(lossy: LossyArchive, soundings: Soundings) -> Bool {
   every station, by_time in soundings.by_station {
