@@ -49,7 +49,14 @@ HARBOR,2025-01-10T00:00:00Z,760,290.1
 HARBOR,2025-01-10T00:00:00Z,1450,263.0
 ```
 
-A sounding's lowest level is taken as the ground, and it has to reach a kilometer above that. Heights are from -500 to 60,000 m and refractivities from 0 to 600 N-units, so a blank or a mark such as -9999 is refused. A mark that's in range isn't, so leave out a level that has no value. If that's the ground, leave out the whole sounding. Numbers are read to the nearest thousandth.
+Heights are from -500 to 60,000 m and refractivities from 0 to 600 N-units, so a blank or a mark such as -9999 is refused. A mark that's in range isn't, so leave out a level that has no value. Numbers are read to the nearest thousandth.
+
+A sounding is measured from its own lowest level. It has no gradient if:
+- It doesn't reach a kilometer above that level.
+- It has two refractivities at that level, or at a nearest one to the top of the kilometer.
+- It starts more than 100 m above or below its station's ground. That's the median of the lowest heights of all the station's soundings in the archive, usable or not. With an even number, it's the lower of the middle two.
+
+The last rule can't help a station whose soundings mostly start too high: those count, and the good ones are refused. And a station that has moved far up or down needs a second name. `gradient_of` knows of no station, so it doesn't apply that rule.
 
 The levels are held in memory during a read. An archive of 770 MB, with 438,000 soundings, took 2.4 s and 540 MB.
 
@@ -73,11 +80,12 @@ test "summer on the coast has ducts" with refractivity {
 From a file's rows to an archive:
 - A read that succeeds has gone through every row of every file that it found, and none was bad. A sounding has just the levels of the rows with its station and time.
 - In a lossy read, each sounding becomes exactly one profile, with its own time and the gradient of its own levels, or else exactly one skipped entry, with the reason. Nothing else is reported. Stations are in order of name, and profiles in order of time.
+- A station's ground is the lower median of all its soundings' lowest heights. No profile comes from a sounding that starts more than 100 m from it, and any other is skipped only if its own levels are refused.
 - Once the files are read, a lossy read fails only if they had no soundings. `read_archive` gives the same archive if nothing was skipped, and otherwise fails with the first sounding that was.
 
 From a sounding to a k:
 - The gradient of a list of levels is the exact change over its lowest kilometer, interpolated and rounded up to three places. The order of the levels doesn't change it, and nor do repeats.
-- Levels are refused exactly when they span less than a kilometer, or disagree at the ground or at a nearest level to the top of the kilometer.
+- Levels are refused exactly when they span less than a kilometer, or disagree at the lowest level or at a nearest level to the top of the kilometer.
 - A profile is ducting exactly when its gradient is at or past the threshold. Any other has a positive, finite k, which is the formula's, rounded down to three places. Less bending never gives a larger k.
 - Those two roundings together never hide a duct, report one that isn't there, or give a k above the exact one for those levels.
 

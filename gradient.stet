@@ -15,16 +15,24 @@ pub type Refractivity = NUnits where 0 <= it <= 600
 pub data Level { height: Height, refractivity: Refractivity }
 
 // Why a sounding has no gradient. A conflict is two different refractivities at one height.
-pub type Flaw = too_shallow | conflict(Height)
+pub type Flaw = too_shallow | conflict(Height) | off_ground(OffGround)
+
+// A sounding's lowest level is too far above or below its station's ground. Only a read of an
+// archive can tell, since that takes the station's other soundings.
+pub data OffGround { start: Height, ground: Height }
 
 Flaw is Shown {
   fn text(self) -> Text {
     match self {
       :too_shallow => "it doesn't reach a kilometer above its lowest level"
-      :conflict(height) => "it has two refractivities at {height.text().without_trailing_zeros()} m"
+      :conflict(height) => "it has two refractivities at {in_meters(height)}"
+      :off_ground(OffGround { start, ground }) =>
+        "it starts at {in_meters(start)}, but its station's ground is at {in_meters(ground)}"
     }
   }
 }
+
+fn in_meters(height: Height) -> Text { "{height.text().without_trailing_zeros()} m" }
 
 const kilometer: Meters = 1000
 
@@ -34,6 +42,7 @@ const kilometer: Meters = 1000
 // The result is rounded up, so it reaches the trapping threshold exactly when the true value does.
 pub fn gradient_of(levels: [Level]) -> Gradient fails Flaw uses nothing {
   claim never panics
+  claim never fails :off_ground(_)
   claim (fails :too_shallow) == not spans_a_kilometer(levels)
   claim if fails :conflict(height) {
     any a in levels {

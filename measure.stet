@@ -16,7 +16,7 @@ fn Soundings.measure(self) -> LossyArchive {
     invariant archive.keys() == stations[..at]
     invariant every name, profiles in archive {
       @by_station.get(name) is some(by_time) and every launched, levels in by_time {
-        is_reported(name, launched, levels, profiles, skipped)
+        is_reported(name, ground_of(by_time), launched, levels, profiles, skipped)
       }
     }
 
@@ -50,8 +50,10 @@ fn Soundings.measure(self) -> LossyArchive {
 }
 
 fn measure_station(station: Str, by_time: Launches) -> (List<Profile>, List<BadSounding>) {
+  proved require not by_time.is_empty(), every _, levels in by_time { not levels.is_empty() }
+
   claim every launched, levels in by_time {
-    is_reported(station, launched, levels, result.0, result.1)
+    is_reported(station, ground_of(by_time), launched, levels, result.0, result.1)
   }
 
   claim every profile in result.0 { is_profile_from(profile, by_time) }
@@ -59,11 +61,13 @@ fn measure_station(station: Str, by_time: Launches) -> (List<Profile>, List<BadS
   claim are_profiles_in_order(result.0) and are_skipped_in_order(result.1)
   claim result.0.size + result.1.size == by_time.size
 
+  ground = ground_of(by_time)
   var profiles = List<Profile>(), skipped = List<BadSounding>()
   times = by_time.keys().sorted()
   for at, launched in times {
     invariant every done in times[..at] {
-      by_time.get(done) is some(levels) and is_reported(station, done, levels, profiles, skipped)
+      by_time.get(done) is some(levels)
+        and is_reported(station, ground, done, levels, profiles, skipped)
     }
 
     // What's pushed next is later than all so far, which keeps both lists in order.
@@ -78,7 +82,7 @@ fn measure_station(station: Str, by_time: Launches) -> (List<Profile>, List<BadS
     invariant profiles.size + skipped.size == at
 
     levels = by_time.get(launched) else panic("that's one of the keys")
-    gradient = gradient_of(levels) catch flaw {
+    gradient = gradient_near(ground, levels) catch flaw {
       skipped.push(BadSounding { station, time: launched, flaw })
       continue
     }
@@ -94,19 +98,20 @@ fn measure_station(station: Str, by_time: Launches) -> (List<Profile>, List<BadS
 spec fn has_every_sounding(lossy: LossyArchive, soundings: Soundings) -> Bool {
   every station, by_time in soundings.by_station {
     lossy.archive.get(station) is some(profiles) and every launched, levels in by_time {
-      is_reported(station, launched, levels, profiles, lossy.skipped)
+      is_reported(station, ground_of(by_time), launched, levels, profiles, lossy.skipped)
     }
   }
 }
 
 spec fn is_reported(
   station: Str,
+  ground: Height,
   launched: Moment,
   levels: [Level],
   profiles: [Profile],
   skipped: [BadSounding],
 ) -> Bool {
-  gradient = gradient_of(levels) catch flaw {
+  gradient = gradient_near(ground, levels) catch flaw {
     return any bad in skipped {
       bad.station == station and bad.time == launched and bad.flaw == flaw
     }
@@ -128,24 +133,15 @@ spec fn has_nothing_else(lossy: LossyArchive, soundings: Soundings) -> Bool {
 
 spec fn is_profile_from(profile: Profile, by_time: Launches) -> Bool {
   by_time.get(profile.time) is some(levels)
-    and gradient_of(levels) returns gradient
+    and gradient_near(ground_of(by_time), levels) returns gradient
     and gradient == profile.gradient
 }
 
 spec fn is_skipped_from(bad: BadSounding, by_time: Launches) -> Bool {
-  by_time.get(bad.time) is some(levels) and gradient_of(levels) fails flaw and flaw == bad.flaw
+  by_time.get(bad.time) is some(levels)
+    and gradient_near(ground_of(by_time), levels) fails flaw
+    and flaw == bad.flaw
 }
-
-// The median of the station's starts is within 100 m of this one: at least half of them are no more
-// than that above it, and fewer than half are further below it.
-spec fn starts_near_the_ground(levels: [Level], by_time: Launches) -> Bool {
-  starts = by_time.values().map(other => start_of(other))
-  2 * starts.count(start => start <= start_of(levels) + 100_000) >= by_time.size
-    and 2 * starts.count(start => start < start_of(levels) - 100_000) < by_time.size
-}
-
-// The lowest height, in thousandths of a meter.
-spec fn start_of(levels: [Level]) -> Int { levels.map(level => level.height.units).min() else 0 }
 
 // None goes missing or counts twice, whatever makes a sounding usable.
 spec fn counts_add_up(lossy: LossyArchive, soundings: Soundings) -> Bool {

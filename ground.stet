@@ -1,0 +1,83 @@
+// From a station's soundings to its ground, and whether one of them starts there.
+
+part of refractivity
+
+// A sounding that starts further than this from its station's ground has measured other air.
+const max_distance_from_ground: Meters = 100
+
+// Returns the median of the soundings' lowest heights, or the lower of the middle two. Those that
+// have no gradient count too.
+fn ground_of(by_time: Launches) -> Height {
+  proved require not by_time.is_empty(), every _, levels in by_time { not levels.is_empty() }
+
+  claim never panics
+  claim is_lower_median(result.units, starts_of(by_time))
+  claim every _, levels in by_time {
+    if (start_of(levels) - result.units).abs() <= 100_000 {
+      starts_near_the_ground(levels, by_time)
+    }
+  }
+
+  starts = by_time.values().map(levels => lowest_height(levels))
+  prove starts.map(start => start.units) == starts_of(by_time)
+  lower_median(starts)
+}
+
+fn lower_median(heights: [Height]) -> Height {
+  require not heights.is_empty()
+
+  claim is_lower_median(result.units, heights.map(height => height.units))
+
+  sorted = heights.sorted()
+  middle = (sorted.size - 1) / 2
+  prove sorted[..middle + 1].count(height => height <= sorted[middle]) == middle + 1
+  prove sorted[middle..].count(height => height < sorted[middle]) == 0
+  sorted[middle]
+}
+
+// The ground only decides whether a sounding counts. It's still measured from its own lowest level.
+fn gradient_near(ground: Height, levels: [Level]) -> Gradient fails Flaw {
+  claim if gradient_of(levels) fails flaw { fails same and same == flaw }
+  claim if gradient_of(levels) returns gradient {
+    if (start_of(levels) - ground.units).abs() <= 100_000 {
+      succeeds and result == gradient
+    } else {
+      fails :off_ground(off) and off.start.units == start_of(levels) and off.ground == ground
+    }
+  }
+
+  gradient = gradient_of(levels)
+  start = lowest_height(levels)
+  if (start - ground).abs() > max_distance_from_ground {
+    fail Flaw.off_ground(OffGround { start, ground })
+  }
+
+  gradient
+}
+
+fn lowest_height(levels: [Level]) -> Height {
+  claim result.units == start_of(levels)
+
+  (levels.min_by(level => level.height) else panic("a sounding has a level")).height
+}
+
+// The claims above, and those of `read_archive_lossy`, are written in these terms. They count in
+// thousandths of a meter.
+
+// The median of the station's starts is within 100 m of this one: at least half of them are no more
+// than that above it, and fewer than half are further below it.
+spec fn starts_near_the_ground(levels: [Level], by_time: Launches) -> Bool {
+  starts = starts_of(by_time)
+  2 * starts.count(start => start <= start_of(levels) + 100_000) >= by_time.size
+    and 2 * starts.count(start => start < start_of(levels) - 100_000) < by_time.size
+}
+
+spec fn is_lower_median(median: Int, starts: [Int]) -> Bool {
+  starts.has(median)
+    and 2 * starts.count(start => start <= median) >= starts.size
+    and 2 * starts.count(start => start < median) < starts.size
+}
+
+spec fn starts_of(by_time: Launches) -> [Int] { by_time.values().map(levels => start_of(levels)) }
+
+spec fn start_of(levels: [Level]) -> Int { levels.map(level => level.height.units).min() else 0 }
