@@ -54,3 +54,17 @@ test "air with one gradient throughout gives it, wherever the levels are" (
 
   expect gradient_of(levels) == NUnitsPerKm(slope)
 }
+
+test "the top of the kilometer isn't interpolated across more than 2,000 m" {
+  expect gradient_of([at(0, 380), at(500, 290), at(9999, 92)]) fails flaw
+    and "{flaw}" == "it has no level between 500 m and 9999 m"
+
+  expect bending_of(gradient_of([at(0, 320), at(500, 300), at(2500, 220)])) == :k(1.341)
+  expect gradient_of([at(0, 320), at(500, 300), at(2500.001, 220)]) fails flaw
+    and "{flaw}" == "it has no level between 500 m and 2500.001 m"
+}
+
+test "a level right at the top leaves no gap, and gaps elsewhere don't matter" {
+  expect bending_of(gradient_of([at(0, 320), at(1000, 280), at(30_000, 4)])) == :k(1.341)
+  expect gradient_of([at(0, 320), at(800, 290), at(1600, 250), at(30_000, 4)]) == -40
+}

@@ -81,3 +81,36 @@ test "soundings that have no gradient count toward the ground, whichever file th
     "A 3: it starts at 500 m, but its station's ground is at -0.5 m",
   ]
 }
+
+test "a sounding with too wide a gap fails a strict read, and a lossy one lists it" {
+  put_rows("a.csv", rows_of("A", [
+    [(0, 380), (500, 290), (9999, 92)],
+    [(0, 320), (500, 300), (2500, 220)],
+    [(0, 320), (500, 300), (2500.001, 220)],
+    [(0, 320), (1000, 280), (30_000, 4)],
+  ]))
+
+  expect reasons() == [
+    "A 1: it has no level between 500 m and 9999 m",
+    "A 3: it has no level between 500 m and 2500.001 m",
+  ]
+  expect k_factors_at("A") == [1.341, 1.341]
+  expect read_archive(grants.fake_folder().readable) fails :bad_sounding(bad)
+    and bad.time == launch_on(0)
+}
+
+test "of several reasons, depth and conflicts come first, then the gap, and then the ground" {
+  flawed: Flights = [
+    [(5000, 160), (5500, 150)],
+    [(5000, 160), (9000, 104)],
+    [(10, 320), (10, 321), (4000, 190)],
+    [(5000, 160), (9000, 104), (9000, 105)],
+  ]
+  put_rows("a.csv", rows_of("A", Flights.filled(4, [(10, 320), (1010, 280)]) + flawed))
+  expect reasons() == [
+    "A 5: it doesn't reach a kilometer above its lowest level",
+    "A 6: it has no level between 5000 m and 9000 m",
+    "A 7: it has two refractivities at 10 m",
+    "A 8: it has two refractivities at 9000 m",
+  ]
+}
