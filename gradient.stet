@@ -78,6 +78,14 @@ pub fn gradient_of(levels: [Level]) -> Gradient fails Flaw uses nothing {
     }
   }
 
+  // No gradient rests on a guess: the top of the kilometer is between levels within 2,000 m.
+  claim if succeeds {
+    any low in levels, high in levels {
+      low.height.units <= start_of(levels) + 1_000_000 <= high.height.units
+        and high.height.units - low.height.units <= 2_000_000
+    }
+  }
+
   ground = levels.min_by(level => level.height) else fail Flaw.too_shallow
   top = ground.height + kilometer
   above = levels.filter(level => level.height >= top).min_by(level => level.height)
