@@ -4,7 +4,6 @@
 SPEC.md leaves these open. Each says what the package does today.
 - **What format is the archive in?** CSV files that give refractivity by height. Working refractivity out from pressure, temperature and humidity is left to whoever fills the archive.
 - **What about a sounding that has no gradient,** such as one that stops below a kilometer? It can be neither a k nor ducting, so it fails the read. A caller can ask to go on without it, and is then told of each one.
-- **How far apart may levels be?** Any distance. Levels at 0, 500 and 9,999 m give a gradient, though it's mostly a guess and can hide a duct. Only a mark that's out of range is refused, so a height of 9999 or a refractivity of 0 or 99.9 is taken as measured. The alternative is a limit on the gap.
 - **Should a file have to end with a line break?** It needn't, as in RFC 4180. So if it's cut off inside its last number, 360 is read as 36, and that sounding may be called ducting. Requiring one would catch that, but refuse some good files.
 - **Should compressed files be refused?** A name such as 2024.csv.gz is passed over like any other that doesn't end in `.csv`, so its soundings are left out without a word.
 - **Should spaces outside a cell's quotes be allowed,** as in `A, "calm, clear"`? They make the file bad, since that could be two cells or three. Repairing every file first makes a read over twice as slow.
@@ -20,14 +19,14 @@ SPEC.md leaves these open. Each says what the package does today.
 4. A season's report says how many profiles were left out as ducting, and none goes missing or counts twice.
 5. I'm never told that the beam bends more than the archive says, read to three places. Rounding and percentiles err toward a lower k, which asks for more clearance.
 6. The package reads nothing outside the folder that I gave it.
-7. No k and no duct comes from a sounding that starts more than 100 m from its station's ground.
+7. No k and no duct comes from a sounding that starts more than 100 m from its station's ground, or from interpolating across more than 2,000 m.
 
 ## Other rules
 - A profile's season goes by its date in UTC. A time has to be in RFC 3339 form, with a `Z` or an offset.
 - A number that's halfway between two thousandths is rounded away from zero. The limits on a cell apply after rounding.
 - The top of the kilometer is interpolated between the nearest levels.
 - A row that's repeated counts once. Two refractivities at one height leave a sounding with no gradient only if that's its lowest level, or a nearest level to the top of the kilometer.
-- If a sounding has no gradient for several reasons, the first of these is given: it's too shallow, it has two refractivities at one height, or it starts off the ground. Heights in a reason have no trailing zeros.
+- If a sounding has no gradient for several reasons, the first of these is given: it's too shallow, it has two refractivities at one height, it has too wide a gap, or it starts off the ground. Heights in a reason have no trailing zeros.
 - Files and folders whose names start with a dot are passed over. Case doesn't matter in `.csv` or in a column's name, but it does in a station's. Spaces of any kind around a cell's text are ignored. Otherwise, stations are the same only if their names have the same characters.
 - Only the four columns that are used have to have names of their own. Every row has to have as many cells as the header.
 - A link counts as the file or folder that it leads to, under the link's own name. So `current -> .store` is read, though `.store` alone wouldn't be. A link that leads out of the folder, or to nothing, fails the read.

@@ -54,9 +54,10 @@ Heights are from -500 to 60,000 m and refractivities from 0 to 600 N-units, so a
 A sounding is measured from its own lowest level. It has no gradient if:
 - It doesn't reach a kilometer above that level.
 - It has two refractivities at that level, or at a nearest one to the top of the kilometer.
+- The top of the kilometer falls between two levels that are more than 2,000 m apart. A level exactly at the top leaves no gap, and gaps elsewhere don't matter.
 - It starts more than 100 m above or below its station's ground. That's the median of the lowest heights of all the station's soundings in the archive, usable or not. With an even number, it's the lower of the middle two.
 
-The last rule can't help a station whose soundings mostly start too high: those count, and the good ones are refused. And a station that has moved far up or down needs a second name. `gradient_of` knows of no station, so it doesn't apply that rule.
+The last rule can't help a station whose soundings mostly start too high: those count, and the good ones are refused. And a station that has moved far up or down needs a second name. `gradient_of` knows of no station, so it applies only the other three.
 
 The levels are held in memory during a read. An archive of 770 MB, with 438,000 soundings, took 2.4 s and 540 MB.
 
@@ -85,7 +86,7 @@ From a file's rows to an archive:
 
 From a sounding to a k:
 - The gradient of a list of levels is the exact change over its lowest kilometer, interpolated and rounded up to three places. The order of the levels doesn't change it, and nor do repeats.
-- Levels are refused exactly when they span less than a kilometer, or disagree at the lowest level or at a nearest level to the top of the kilometer.
+- Levels are refused exactly when they span less than a kilometer, disagree at the lowest level or at a nearest level to the top of the kilometer, or have that top in a gap of more than 2,000 m. The reason is the first of those that applies.
 - A profile is ducting exactly when its gradient is at or past the threshold. Any other has a positive, finite k, which is the formula's, rounded down to three places. Less bending never gives a larger k.
 - Those two roundings together never hide a duct, report one that isn't there, or give a k above the exact one for those levels.
 

@@ -15,7 +15,10 @@ pub type Refractivity = NUnits where 0 <= it <= 600
 pub data Level { height: Height, refractivity: Refractivity }
 
 // Why a sounding has no gradient. A conflict is two different refractivities at one height.
-pub type Flaw = too_shallow | conflict(Height) | off_ground(OffGround)
+pub type Flaw = too_shallow | conflict(Height) | gap(Gap) | off_ground(OffGround)
+
+// The nearest levels to the top of the kilometer are too far apart to interpolate between.
+pub data Gap { below: Height, above: Height }
 
 // A sounding's lowest level is too far above or below its station's ground. Only a read of an
 // archive can tell, since that takes the station's other soundings.
@@ -26,6 +29,8 @@ Flaw is Shown {
     match self {
       :too_shallow => "it doesn't reach a kilometer above its lowest level"
       :conflict(height) => "it has two refractivities at {in_meters(height)}"
+      :gap(Gap { below, above }) =>
+        "it has no level between {in_meters(below)} and {in_meters(above)}"
       :off_ground(OffGround { start, ground }) =>
         "it starts at {in_meters(start)}, but its station's ground is at {in_meters(ground)}"
     }
@@ -35,6 +40,9 @@ Flaw is Shown {
 fn in_meters(height: Height) -> Text { "{height.text().without_trailing_zeros()} m" }
 
 const kilometer: Meters = 1000
+
+// A straight line across more than this is mostly a guess, and can hide a duct.
+const max_gap: Meters = 2000
 
 // Returns the change in refractivity from the lowest level to one kilometer above it, where it's
 // interpolated between the nearest levels. They may be in any order.
@@ -57,7 +65,16 @@ pub fn gradient_of(levels: [Level]) -> Gradient fails Flaw uses nothing {
     }
   }
 
-  claim if succeeds {
+  claim if fails :gap(gap) {
+    any ground in levels, below in levels, above in levels {
+      are_the_levels_to_use(levels, ground, below, above)
+        and gap.below == below.height
+        and gap.above == above.height
+        and above.height.units - below.height.units > 2_000_000
+    }
+  }
+
+  claim if succeeds or fails :gap(_) {
     any ground in levels, below in levels, above in levels {
       are_the_levels_to_use(levels, ground, below, above)
         and is_undisputed(levels, ground)
@@ -104,6 +121,10 @@ pub fn gradient_of(levels: [Level]) -> Gradient fails Flaw uses nothing {
   check_no_conflict(levels, ground)
   check_no_conflict(levels, below)
   check_no_conflict(levels, above)
+  if above.height - below.height > max_gap {
+    fail Flaw.gap(Gap { below: below.height, above: above.height })
+  }
+
   NUnitsPerKm.units(refractivity_at(top, below, above).units - ground.refractivity.units)
 }
 
@@ -169,6 +190,14 @@ pub proof fn order_and_repeats_are_ignored(a: [Level], b: [Level]) {
   require every level in b { a.has(level) }
 
   claim if gradient_of(a) returns gradient { gradient_of(b) returns same and same == gradient }
+
+  if gradient_of(a) returns gradient and gradient_of(b) returns other {
+    prove any ground in a, below in a, above in a {
+      are_the_levels_to_use(a, ground, below, above)
+        and is_gradient_rounded_up(gradient, ground, below, above)
+        and is_gradient_rounded_up(other, ground, below, above)
+    }
+  }
 }
 
 // The claims above are written in these terms. They count in thousandths, so a kilometer is

@@ -40,7 +40,9 @@ test "rounding doesn't carry a profile across the threshold" {
 test "the ends of the ranges are handled" {
   expect gradient_of([at(-500, 600), at(500, 0)]) == -600
   expect gradient_of([at(59_000, 0), at(60_000, 600)]) == 600
-  expect gradient_of([at(-500, 0), at(60_000, 600)]) == 9.918
+  expect gradient_of([at(-500, 0), at(60_000, 600)]) fails :gap(Gap { below: -500, above: 60_000 })
+  expect gradient_of([at(-500, 0), at(1500, 600)]) == 300
+  expect gradient_of([at(58_000, 600), at(60_000, 0)]) == -300
 }
 
 test "air with one gradient throughout gives it, wherever the levels are" (
@@ -52,7 +54,12 @@ test "air with one gradient throughout gives it, wherever the levels are" (
     at(Meters(step * 8), NUnits.units(300_000 + Int(slope) * step * 8))
   })
 
-  expect gradient_of(levels) == NUnitsPerKm(slope)
+  // The levels span 2,040 m, so they can leave too wide a gap.
+  if levels.any(low => levels.any(high => low.height <= 1000 <= high.height <= low.height + 2000)) {
+    expect gradient_of(levels) == NUnitsPerKm(slope)
+  } else {
+    expect gradient_of(levels) fails :gap(_)
+  }
 }
 
 test "the top of the kilometer isn't interpolated across more than 2,000 m" {
