@@ -118,6 +118,48 @@ test "a link that leads to nothing fails the read, even a lossy one" {
     and error.reason == reason
 }
 
+fn expect_both_reads_to_fail(message: Str) {
+  folder = grants.fake_folder().readable
+  expect read_archive(folder) fails ArchiveError(error) and "{error}" == message
+  expect read_archive_lossy(folder) fails ArchiveError(error) and "{error}" == message
+}
+
+test "soundings behind hard-linked links aren't left out without a word" {
+  for n in 1..=3 {
+    put_sounding(".s{n}/.data/a.csv", "A", n, 0)
+    io.make_folders(".s{n}/mid")
+    io.make_folders(".s{n}/.in")
+    file_details.make_symlink(system.any_path(".s{n}/mid"), "copy{n}")
+  }
+
+  file_details.make_symlink("../.in", ".s1/mid/next")
+  file_details.make_symlink("../.data", ".s1/.in/data")
+  for n in 2..=3 {
+    file_details.make_hard_link(".s1/mid/next", ".s{n}/mid/next")
+    file_details.make_hard_link(".s1/.in/data", ".s{n}/.in/data")
+  }
+
+  expect_both_reads_to_fail("copy1 is a link to a folder, and links to folders aren't followed")
+}
+
+test "a link to a folder fails the read, unless its name is hidden" {
+  put_sounding("2025/a.csv", "A", 1, 0)
+  file_details.make_symlink("2025", "latest")
+  expect_both_reads_to_fail("latest is a link to a folder, and links to folders aren't followed")
+
+  io.rename("latest", ".latest")
+  file_details.make_symlink("2025/a.csv", "b.csv")
+  expect outline(read_disk()) == "A [k = 1.000]"
+}
+
+test "the granted folder may itself be reached by a link" {
+  put_sounding(".store/2025/a.csv", "A", 1, 0)
+  file_details.make_symlink("a.csv", ".store/2025/b.csv")
+  file_details.make_symlink(".store", "current")
+  granted: Path = each("current", "current/2025")
+  expect outline(read_archive(grants.readable(granted))) == "A [k = 1.000]"
+}
+
 test "links that stay inside the folder add nothing twice" {
   put_sounding("2025/a.csv", "A", 1, 0)
   file_details.make_symlink("2025", "latest")
