@@ -14,6 +14,54 @@ table Place     | path: Str {
 data Link { from: Place, to: Place, is_hidden: Bool }
 type Links = List<Link> where it.size <= 8
 
+fn Link.is_in_view(self) -> Bool { not @is_hidden and @from is :top | :plain }
+
+fn Link.path(self, name: Str) -> Text {
+  folder = if @from is :top { "" } else { "{@from.path}/" }
+  if @is_hidden { "{folder}.{name}" } else { "{folder}{name}" }
+}
+
+// Each folder has one sounding, from a station that's named after it.
+test "whatever the links, each sounding in view counts once, or a link to a folder is named" (
+  to_folders: Links,
+  to_files: Links,
+) {
+  for place in Place.all {
+    start = "{place.name},2025-07-01T12:00:00Z"
+    Fs.write_file(
+      "{place.path}/all.csv",
+      "station,time,height_m,refractivity\n{start},0,320\n{start},1000,280",
+    )
+  }
+
+  ending = each("", ".csv", ".csv.gz")
+  var refusals = List<Text>(), stations = Set.of([Place.top, Place.plain])
+  for index, link in to_folders {
+    path = link.path("folder{index}{ending}")
+    file_details.make_symlink(system.any_path("/here/{link.to.path}"), system.any_path(path))
+    if link.is_in_view() {
+      refusals.push("{path} is a link to a folder, and links to folders aren't followed")
+    }
+  }
+
+  for index, link in to_files {
+    file_details.make_symlink(
+      system.any_path("/here/{link.to.path}/all.csv"),
+      system.any_path(link.path("file{index}.csv")),
+    )
+    if link.is_in_view() { stations.add(link.to) }
+  }
+
+  found = read_archive_lossy(grants.fake_folder().readable) catch error {
+    expect refusals.has("{error}")
+    return
+  }
+
+  expect refusals.is_empty() and found.skipped.is_empty()
+  expect found.archive.map((station, profiles) => (station, profiles.size))
+    == stations.map(place => (Text(place.name), 1)).sorted()
+}
+
 // The folders that a person would come to by opening every name that doesn't start with a dot.
 fn reachable(links: [Link]) -> Set<Place> {
   var steps = links.filter(link => not link.is_hidden).map(link => (link.from, link.to))
