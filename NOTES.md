@@ -8,8 +8,6 @@ SPEC.md leaves these open. Each says what the package does today.
 - **Should compressed files be refused?** A name such as 2024.csv.gz is passed over like any other that doesn't end in `.csv`, so its soundings are left out without a word.
 - **Should spaces outside a cell's quotes be allowed,** as in `A, "calm, clear"`? They make the file bad, since that could be two cells or three. Repairing every file first makes a read over twice as slow.
 - **Is a thin duct ducting?** Only the gradient over the whole lowest kilometer counts. A trapping layer inside it isn't reported if that gradient is above the threshold.
-- **Is a link to a hidden folder part of the archive?** Yes, if the link's own name isn't hidden. Passing it over would lose its soundings without a word.
-- **Should links to folders be refused instead?** The handle doesn't say where a link leads, so a folder is known by what's in it, and that leaves a gap. Soundings can be missed if a folder holds only hard links to the same things as another, some of them to links, and the only way into it is a hard-linked link too. It's also slow if many links lead to folders of links: 60 that all link to one another take about 20 s. Refusing would end both, but also `current -> .store`.
 - **Which threshold, seasons and percentiles?** The threshold is -157 N-units per km. Seasons are December to February and so on, with all years pooled. The percentiles are the k that's reached in 99.9%, 99%, 90%, 50% and 10% of profiles.
 
 ## Rules that must always hold
@@ -20,6 +18,7 @@ SPEC.md leaves these open. Each says what the package does today.
 5. I'm never told that the beam bends more than the archive says, read to three places. Rounding and percentiles err toward a lower k, which asks for more clearance.
 6. The package reads nothing outside the folder that I gave it.
 7. No k and no duct comes from a sounding that starts more than 100 m from its station's ground, or from interpolating across more than 2,000 m.
+8. Every sounding in the archive is counted once or listed as skipped, or else the read fails.
 
 ## Other rules
 - A profile's season goes by its date in UTC. A time has to be in RFC 3339 form, with a `Z` or an offset.
@@ -29,7 +28,6 @@ SPEC.md leaves these open. Each says what the package does today.
 - If a sounding has no gradient for several reasons, the first of these is given: it's too shallow, it has two refractivities at one height, it has too wide a gap, or it starts off the ground. Heights in a reason have no trailing zeros.
 - Files and folders whose names start with a dot are passed over. Case doesn't matter in `.csv` or in a column's name, but it does in a station's. Spaces of any kind around a cell's text are ignored. Otherwise, stations are the same only if their names have the same characters.
 - Only the four columns that are used have to have names of their own. Every row has to have as many cells as the header.
-- A link counts as the file or folder that it leads to, under the link's own name. So `current -> .store` is read, though `.store` alone wouldn't be. A link that leads out of the folder, or to nothing, fails the read.
-- If files keep being added to a folder that the search comes back to through a link, the read may fail, and says that it has changed.
+- A link to a file counts as that file, under the link's own name. A link that leads out of the folder, to nothing, or to a folder that can't be listed fails the read as unreadable, since there's no telling what's there.
 - A folder with no soundings fails the read. So does a bad or unreadable file, even if the read is lossy. A file with just a header adds nothing, and an empty one is bad.
 - Stations come in order of name, and profiles in order of time. A skipped sounding is in no season's counts.

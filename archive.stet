@@ -16,6 +16,7 @@ BadSounding is Shown {
 
 pub type ArchiveError =
   | unreadable(io.Error)
+  | bad_entry(BadEntry)
   | bad_file(BadFile)
   | bad_sounding(BadSounding)
   | no_soundings
@@ -24,6 +25,7 @@ ArchiveError is Shown {
   fn text(self) -> Text {
     match self {
       :unreadable(error) => "can't read the archive: {error}"
+      :bad_entry(bad) => "{bad}"
       :bad_file(bad) => "{bad}"
       :bad_sounding(bad) => "{bad}"
       :no_soundings => "the folder has no .csv file with a sounding in it"
@@ -63,8 +65,8 @@ pub fn read_archive(folder: grants.Readable) -> Archive fails ArchiveError uses 
 pub data LossyArchive { archive: Archive, skipped: List<BadSounding> }
 
 // Like `read_archive`, but goes on without the soundings that have no gradient, such as those whose
-// balloon burst early. A bad file still fails it, since there's no telling which soundings it
-// spoils.
+// balloon burst early. A bad file or entry still fails it, since there's no telling which soundings
+// it spoils.
 pub fn read_archive_lossy(folder: grants.Readable) -> LossyArchive fails ArchiveError
     uses files.read {
   claim never uses files except [
@@ -75,7 +77,7 @@ pub fn read_archive_lossy(folder: grants.Readable) -> LossyArchive fails Archive
   ]
 
   claim read_soundings.calls.size == 1
-  claim if read_soundings failed _ { fails :unreadable(_) | :bad_file(_) }
+  claim if read_soundings failed _ { fails :unreadable(_) | :bad_entry(_) | :bad_file(_) }
   claim every read_soundings returned soundings {
     if soundings.by_station.is_empty() {
       fails :no_soundings
@@ -102,6 +104,7 @@ pub fn read_archive_lossy(folder: grants.Readable) -> LossyArchive fails Archive
   soundings = read_soundings(folder) catch error {
     match error {
       io.Error(cause) => fail ArchiveError.unreadable(cause)
+      BadEntry(bad) => fail ArchiveError.bad_entry(bad)
       BadFile(bad) => fail ArchiveError.bad_file(bad)
     }
   }

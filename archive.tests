@@ -162,79 +162,29 @@ test "the granted folder may itself be reached by a link" {
 
 test "links that stay inside the folder add nothing twice" {
   put_sounding("2025/a.csv", "A", 1, 0)
-  file_details.make_symlink("2025", "latest")
   file_details.make_symlink("2025/a.csv", "latest.csv")
   file_details.make_symlink("2025/a.csv", "latest.txt")
   expect outline(read_disk()) == "A [k = 1.000]"
 }
 
-test "a link to a hidden folder is followed, and so are the links in it" {
-  put_sounding("a.csv", "A", 1, 0)
-  put_sounding(".store/b.csv", "B", 1, 0)
-  put_sounding(".store/2025/c.csv", "C", 1, 0)
-  put_sounding(".older/2024/d.csv", "D", 1, 0)
-  put_sounding(".older/2023/e.csv", "E", 1, 0)
-  Fs.write_file(each(".store/README.md", ".store/._b.csv", ".store/.git/b.csv"), "\"")
-  file_details.make_symlink(".store", each("current", "current.csv"))
-  file_details.make_symlink("../.older/2024", ".store/2024")
-  expect read_disk().keys() == ["A", "B", "C", "D"]
-}
-
-test "a bad link behind a link fails the read, unless its name is hidden" {
-  put_sounding("granted/.store/a.csv", "A", 1, 0)
+test "a bad link in a subfolder fails the read, unless its name is hidden" {
+  put_sounding("granted/old/a.csv", "A", 1, 0)
   put_sounding("other/b.csv", "B", 1, 0)
-  file_details.make_symlink(".store", "granted/current")
   (target, reason): (Path, system.FsError) = each(("../../other", :denied), ("gone", :missing))
-  file_details.make_symlink(target, "granted/.store/.2024")
+  file_details.make_symlink(target, "granted/old/.2024")
   expect read_archive(grants.readable("granted")).keys() == ["A"]
 
-  file_details.make_symlink(target, "granted/.store/2024")
+  file_details.make_symlink(target, "granted/old/2024")
   expect read_archive(grants.readable("granted")) fails :unreadable(error)
-    and error.path == "current/2024"
+    and error.path == "old/2024"
     and error.reason == reason
 }
 
-test "links that go round in circles lead to each folder once" {
-  put_sounding("a.csv", "A", 1, 0)
-  put_sounding("2025/b.csv", "B", 1, 0)
-  put_sounding(".store/c.csv", "C", 1, 0)
-  file_details.make_symlink(".", "self")
-  file_details.make_symlink("2025", "latest")
-  file_details.make_symlink(".store", "current")
-  file_details.make_symlink("..", ".store/up")
-  file_details.make_symlink(".", ".store/self")
-  expect find_csv_files(grants.fake_folder().readable) == ["2025/b.csv", "a.csv", "current/c.csv"]
-}
-
-test "fifty years' folders may each have a link to the year before" {
-  for year in 1975..2025 {
-    put_sounding(".store/{year}/a.csv", "S{year}", 1, 0)
-    if year > 1975 {
-      file_details.make_symlink(system.any_path("../{year - 1}"), ".store/{year}/previous")
-    }
-  }
-
-  file_details.make_symlink(".store", "current")
-  expect read_disk().size == 50
-}
-
-test "hidden folders whose files have the same names and sizes are both read" {
-  put_sounding(".a/all.csv", "A", 1, 0)
-  put_sounding(".b/all.csv", "B", 1, 0)
-  file_details.make_symlink(".a", "a")
-  file_details.make_symlink(".b", "b")
-  expect read_disk().keys() == ["A", "B"]
-}
-
 test "folders that were copied with hard links are both read, if their links lead apart" {
-  put_sounding(".a/raw/all.csv", "A", 1, 0)
-  put_sounding(".b/raw/all.csv", "B", 1, -200)
-  io.make_folders(".a/pub")
-  io.make_folders(".b/pub")
-  file_details.make_symlink("../raw/all.csv", ".a/pub/all.csv")
-  file_details.make_hard_link(".a/pub/all.csv", ".b/pub/all.csv")
-  file_details.make_symlink(".a/pub", "a")
-  file_details.make_symlink(".b/pub", "b")
+  put_sounding("a/.raw/all.csv", "A", 1, 0)
+  put_sounding("b/.raw/all.csv", "B", 1, -200)
+  file_details.make_symlink(".raw/all.csv", "a/all.csv")
+  file_details.make_hard_link("a/all.csv", "b/all.csv")
   expect outline(read_disk()) == "A [k = 1.000]; B [ducting]"
 }
 
@@ -261,10 +211,19 @@ test "a failing disk gives a failure or the whole archive, and never a part of i
   put_sounding("a.csv", "A", 1, 0)
   put_sounding("2025/b.csv", "A", 2, -200)
   put_sounding(".store/2025/c.csv", "A", 3, -40)
-  file_details.make_symlink(".store", "current")
+  file_details.make_symlink(".store/2025/c.csv", "c.csv")
   simulate(() => {
     archive = read_disk() catch :unreadable(_) { return }
     expect outline(archive) == "A [k = 1.000, ducting, k = 1.341]"
+  })
+}
+
+test "a failing disk never gets a link to a folder passed over" {
+  put_sounding("a.csv", "A", 1, 0)
+  put_sounding(".store/b.csv", "A", 2, -200)
+  file_details.make_symlink(".store", "current")
+  simulate(() => {
+    expect read_disk() fails :unreadable(_) | :bad_entry(:link_to_folder("current"))
   })
 }
 

@@ -62,178 +62,15 @@ test "whatever the links, each sounding in view counts once, or a link to a fold
     == stations.map(place => (Text(place.name), 1)).sorted()
 }
 
-// The folders that a person would come to by opening every name that doesn't start with a dot.
-fn reachable(links: [Link]) -> Set<Place> {
-  var steps = links.filter(link => not link.is_hidden).map(link => (link.from, link.to))
-  steps.extend([(Place.top, Place.plain), (Place.hidden, Place.under_hidden)])
-  var reached = Set.of([Place.top])
-  for _ in Place.all {
-    for (from, to) in steps {
-      if reached.has(from) { reached.add(to) }
-    }
-  }
-
-  reached
-}
-
-// Each folder gets a file that says where it is. A link's name is a number.
-fn put_folders(links: [Link]) {
-  for place in Place.all { Fs.write_file("{place.path}/all.csv", place.name) }
-  for index, link in links {
-    name = if link.is_hidden { ".{index}" } else { "{index}" }
-    file_details.make_symlink(
-      system.any_path("/here/{link.to.path}"),
-      system.any_path("{link.from.path}/{name}"),
-    )
-  }
-}
-
-test "each file that can be reached by plain names is found once, and no other" (links: Links) {
-  put_folders(links)
-  folder = grants.fake_folder().readable
-  expect find_csv_files(folder).map(file => folder.read_text(file)).sorted()
-    == reachable(links).map(place => Text(place.name)).sorted()
-}
-
-// Whether a person could come to this folder through no more than `limit` links.
-fn is_within(limit: Int, place: Place, links: [Link]) -> Bool {
-  if limit < 0 { return false }
-  place is :top | :plain
-    or (place is :under_hidden and is_within(limit, :hidden, links))
-    or links.any(
-      link => link.to == place and not link.is_hidden and is_within(limit - 1, link.from, links)
-    )
-}
-
-// The system limits the links in a path, so a detour can put a file out of reach.
-test "no file is found through more links than it takes" (links: Links) {
-  put_folders(links)
-  folder = grants.fake_folder().readable
-  for file in find_csv_files(folder) {
-    place = Place.from_name(folder.read_text(file)) else panic("each file says where it is")
-    links_taken = file.split('/').list().count(name => name.to_int() is not none)
-    expect not is_within(links_taken - 1, place, links)
-  }
-}
-
-type WayIn = plain | link_to_copy | link_to_pub | unreachable
-
-data Snapshot { way_in: WayIn, has_own_file: Bool }
-type Snapshots = List<Snapshot> where it.size <= 4
-
-// Each is what `cp -al` makes of a template, whose pub/ has links to a file, a folder and itself.
-test "every copy of a folder is searched, though its links are hard links to the template's" (
-  snapshots: Snapshots,
-) {
-  io.make_folders(".template")
-  file_details.make_symlink("../.raw/a.csv", ".template/a.csv")
-  file_details.make_symlink("../.raw/more", ".template/more")
-  file_details.make_symlink(".", ".template/self")
-
-  var expected = Set<Text>()
-  for index, snapshot in snapshots {
-    root = if snapshot.way_in is :plain { "{index}" } else { ".{index}" }
-    var files: List<Text> = ["{root}/.raw/a.csv", "{root}/.raw/more/b.csv"]
-    if snapshot.has_own_file { files.push("{root}/pub/c.csv") }
-    for file in files { Fs.write_file(file, file) }
-    if snapshot.way_in is not :unreachable { expected.extend(files) }
-
-    published = system.any_path("{root}/pub")
-    io.make_folders(published)
-    for name in ["a.csv", "more", "self"] {
-      file_details.make_hard_link(".template/{name}", "{published}/{name}")
-    }
-
-    match snapshot.way_in {
-      :link_to_copy => file_details.make_symlink(system.any_path(root), "./{index}")
-      :link_to_pub => file_details.make_symlink(published, "./{index}")
-      :plain | :unreachable => {}
-    }
-  }
-
-  folder = grants.fake_folder().readable
-  expect Set.of(find_csv_files(folder).map(file => folder.read_text(file))) == expected
-}
-
-test "a folder with a folder in it is no copy, so its links are followed only once" {
-  Fs.write_file(".store/a.csv", "")
-  file_details.make_symlink(".store/a.csv", "a.csv")
-  file_details.make_symlink(".", "self")
-  expect find_csv_files(grants.fake_folder().readable) == ["a.csv"]
-}
-
-// A disk on which everything has been written to since it was last listed. With `adds_files`, each
-// folder has a new file too.
-type BusyDisk { adds_files: Bool = false, writes: Size = 0 }
-
-BusyDisk is Fs {
-  forward begin, read, write, list, stat_path, prefetch, mkdir, mkdir_above, rename, remove
-
-  fn list_with_stat(edit self, at: system.At) -> Fs.list_with_stat {
-    var listing = Fs.list_with_stat(at)
-    @writes += 1
-    if @writes > 1000 { panic("the search is going round in circles") }
-    if edit listing is :ok(entries) {
-      for edit entry in entries {
-        entry.stat.size += @writes
-        entry.stat.modified.seconds += @writes
-      }
-
-      if @adds_files and entries.first() is some(entry) {
-        stat = io.Stat { ..entry.stat, kind: :file, inode: 1_000_000 + @writes }
-        entries.push(io.Entry { name: "part-{@writes}.tmp", stat })
-      }
-    }
-
-    listing
-  }
-}
-
-test "a link back to a folder isn't followed round while a file there is being written" {
-  Fs.write_file("a.csv", "")
-  Fs.write_file("download.log", "")
-  file_details.make_symlink(".", "self")
-  with Fs = BusyDisk {} {
-    expect find_csv_files(grants.fake_folder().readable) == ["a.csv"]
-  }
-}
-
-test "writing to files during the search doesn't change what's found" (links: Links) {
-  put_folders(links)
-  folder = grants.fake_folder().readable
-  at_rest = find_csv_files(folder)
-  with Fs = BusyDisk {} { expect find_csv_files(folder) == at_rest }
-}
-
-test "a circle of links fails the search at once if files keep being added to it" {
-  Fs.write_file("a.csv", "")
-  file_details.make_symlink(".", "here")
-  file_details.make_symlink(".", "self")
-  with Fs = BusyDisk { adds_files: true } {
-    expect find_csv_files(grants.fake_folder().readable) fails io.Error { reason: :changed, .. }
-  }
-}
-
-test "while files are being added, the search finds every file or says why it can't" (
-  links: Links,
-) {
-  put_folders(links)
-  folder = grants.fake_folder().readable
-  with Fs = BusyDisk { adds_files: true } {
-    files = find_csv_files(folder) catch io.Error { reason: :changed, .. } {
-      // If the only links lead from the top to other folders, none can be met twice.
-      expect links.any(link => link.from is not :top or link.to is :top)
-      return
-    }
-
-    expect Set.of(files.map(file => folder.read_text(file)))
-      == Set.of(reachable(links).map(place => Text(place.name)))
-  }
-}
-
 test "only a name that ends in .csv is a CSV file, and a dot only hides a name that it starts" {
   for name in ["a.csv.bak", "acsv", "a.tsv", "b.c/d.e.Csv", "b.csv"] { Fs.write_file(name, "") }
   expect find_csv_files(grants.fake_folder().readable) == ["b.c/d.e.Csv", "b.csv"]
+}
+
+test "files are found in order of their whole names" {
+  names: List<Text> = ["a-b.csv", "a.csv", "a/b.csv", "a0.csv"]
+  for name in names.reversed() { Fs.write_file(name, "") }
+  expect find_csv_files(grants.fake_folder().readable) == names
 }
 
 test "a link to a file goes by its own name" {
@@ -253,6 +90,17 @@ test "a folder that can't be listed fails the search, unless it's hidden" {
 
   file_details.chmod("2025", 0)
   expect find_csv_files(grants.fake_folder().readable) fails io.Error { reason: :denied, .. }
+}
+
+test "a link to a folder that can't be listed fails the search too" {
+  Fs.write_file(".store/a.csv", "")
+  file_details.make_symlink(".store", "current")
+  file_details.chmod(".store", 0)
+  expect find_csv_files(grants.fake_folder().readable) fails io.Error {
+    path: "current",
+    reason: :denied,
+    ..,
+  }
 }
 
 test "a link to another kind of file is passed over, even if that can't be read" {

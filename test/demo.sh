@@ -37,22 +37,25 @@ ln -s pipe "$work/granted/to-pipe"
 ln -s harbor.csv "$work/granted/to-file"
 "$work/demo" "$work/granted" | diff - demo/expected.txt
 
-# The soundings can only be reached by a link to a hidden folder, which has a link back.
-mkdir -p "$work/linked/.store/2025"
-cp demo/soundings/harbor.csv "$work/linked/.store/2025"
-ln -s .store "$work/linked/current"
-ln -s .. "$work/linked/.store/up"
-"$work/demo" "$work/linked" | diff - demo/expected.txt
+# A link to a folder is refused unless its name is hidden, but the granted folder may be one.
+mkdir "$work/granted/.store"
+for target in .store .; do
+  ln -s "$target" "$work/granted/current"
+  expect_refusal "current is a link to a folder, and links to folders aren't followed"
+  mv "$work/granted/current" "$work/granted/.current"
+  "$work/demo" "$work/granted" | diff - demo/expected.txt
+  rm "$work/granted/.current"
+done
 
-# The two folders of links are hard-linked copies, which lead to different stations.
-mkdir -p "$work/copies/.a/pub" "$work/copies/.b"
-cp demo/soundings/harbor.csv "$work/copies/.a/all.csv"
-cp "$work/other/other.csv" "$work/copies/.b/all.csv"
-ln -s ../all.csv "$work/copies/.a/pub/all.csv"
-mkdir "$work/copies/.b/pub"
-ln -P "$work/copies/.a/pub/all.csv" "$work/copies/.b/pub/all.csv"
-ln -s .a/pub "$work/copies/a"
-ln -s .b/pub "$work/copies/b"
+ln -s granted "$work/way-in"
+"$work/demo" "$work/way-in" | diff - demo/expected.txt
+
+# The two links are hard-linked copies, which lead to different stations.
+mkdir -p "$work/copies/a/.raw" "$work/copies/b/.raw"
+cp demo/soundings/harbor.csv "$work/copies/a/.raw/all.csv"
+cp "$work/other/other.csv" "$work/copies/b/.raw/all.csv"
+ln -s .raw/all.csv "$work/copies/a/all.csv"
+ln -P "$work/copies/a/all.csv" "$work/copies/b/all.csv"
 test "$("$work/demo" "$work/copies" | grep -cx -e HARBOR -e OTHER)" = 2
 
 # Nothing writes to this pipe, so reading it would never end.
@@ -73,15 +76,9 @@ awk 'BEGIN {
 report="8100 used, 300 left out as ducting; k at 99.9% 1.256, 99% 1.256, 90% 1.276, 50% 1.401, 10% 1.554"
 test "$(grep -cF "$report" "$work/out")" = 4
 
-# The same soundings, with a file for each, and a folder for each year that links to the one before.
-mkdir -p "$work/filed/.store"
-ln -s .store "$work/filed/current"
-for year in $(seq 1975 2024); do
-  mkdir "$work/filed/.store/$year"
-  test "$year" = 1975 || ln -s "../$((year - 1))" "$work/filed/.store/$year/previous"
-done
-
-awk -F, -v store="$work/filed/.store" '
+# The same soundings, with a file for each, and a folder for each year.
+for year in $(seq 1975 2024); do mkdir -p "$work/filed/$year"; done
+awk -F, -v store="$work/filed" '
   NR == 1 { header = $0; next }
   $2 != launch {
     if (file) close(file)
