@@ -152,6 +152,16 @@ test "a link to a folder fails the read, unless its name is hidden" {
   expect outline(read_disk()) == "A [k = 1.000]"
 }
 
+test "a compressed year fails the read, unless its name is hidden or isn't a CSV file's" {
+  put_sounding("2025.csv", "A", 1, 0)
+  Fs.write_file("old/2024.CSV.gz", [0x1f, 0x8b])
+  expect_both_reads_to_fail("old/2024.CSV.gz is compressed, so replace it with the unpacked file")
+
+  renamed: Path = each("old/.2024.csv.gz", "old/notes.txt.gz")
+  io.rename("old/2024.CSV.gz", renamed)
+  expect outline(read_disk()) == "A [k = 1.000]"
+}
+
 test "the granted folder may itself be reached by a link" {
   put_sounding(".store/2025/a.csv", "A", 1, 0)
   file_details.make_symlink("a.csv", ".store/2025/b.csv")
