@@ -11,13 +11,16 @@ table Place     | path: Str {
   hidden_inside | "a/.d"
 }
 
-data Link { from: Place, to: Place, is_hidden: Bool }
+// Where an entry is, and whether its own name starts with a dot.
+data Spot { place: Place, is_hidden: Bool }
+
+data Link { at: Spot, to: Place }
 type Links = List<Link> where it.size <= 8
 
-fn Link.is_in_view(self) -> Bool { not @is_hidden and @from is :top | :plain }
+fn Spot.is_in_view(self) -> Bool { not @is_hidden and @place is :top | :plain }
 
-fn Link.path(self, name: Str) -> Text {
-  folder = if @from is :top { "" } else { "{@from.path}/" }
+fn Spot.path(self, name: Str) -> Text {
+  folder = if @place is :top { "" } else { "{@place.path}/" }
   if @is_hidden { "{folder}.{name}" } else { "{folder}{name}" }
 }
 
@@ -37,9 +40,9 @@ test "whatever the links, each sounding in view counts once, or a link to a fold
   ending = each("", ".csv", ".csv.gz")
   var refusals = List<Text>(), stations = Set.of([Place.top, Place.plain])
   for index, link in to_folders {
-    path = link.path("folder{index}{ending}")
+    path = link.at.path("folder{index}{ending}")
     file_details.make_symlink(system.any_path("/here/{link.to.path}"), system.any_path(path))
-    if link.is_in_view() {
+    if link.at.is_in_view() {
       refusals.push("{path} is a link to a folder, and links to folders aren't followed")
     }
   }
@@ -47,9 +50,9 @@ test "whatever the links, each sounding in view counts once, or a link to a fold
   for index, link in to_files {
     file_details.make_symlink(
       system.any_path("/here/{link.to.path}/all.csv"),
-      system.any_path(link.path("file{index}.csv")),
+      system.any_path(link.at.path("file{index}.csv")),
     )
-    if link.is_in_view() { stations.add(link.to) }
+    if link.at.is_in_view() { stations.add(link.to) }
   }
 
   found = read_archive_lossy(grants.fake_folder().readable) catch error {
@@ -65,6 +68,57 @@ test "whatever the links, each sounding in view counts once, or a link to a fold
 test "only a name that ends in .csv is a CSV file, and a dot only hides a name that it starts" {
   for name in ["a.csv.bak", "acsv", "a.tsv", "b.c/d.e.Csv", "b.csv"] { Fs.write_file(name, "") }
   expect find_csv_files(grants.fake_folder().readable) == ["b.c/d.e.Csv", "b.csv"]
+}
+
+type Handling = found | refused | passed_over
+
+table Ending     | text: Str     | handling: Handling {
+  plain          | ".csv"        | :found
+  packed_and_not | ".csv.gz.csv" | :found
+  gzip           | ".csv.gz"     | :refused
+  bzip2          | ".csv.bz2"    | :refused
+  xz             | ".csv.xz"     | :refused
+  zstd           | ".csv.zst"    | :refused
+  zip            | ".csv.zip"    | :refused
+  other_packed   | ".txt.gz"     | :passed_over
+  bare_zip       | ".zip"        | :passed_over
+  no_dot         | "csv.gz"      | :passed_over
+  checksum       | ".csv.gz.md5" | :passed_over
+  other_packer   | ".csv.7z"     | :passed_over
+}
+
+test "a file in view whose name says that it's CSV, packed or not, is found or is named" (
+  spot: Spot,
+  is_link: Bool,
+  capitals: Set<u8>,
+) {
+  ending = each(Ending.all)
+  var name = "2024"
+  for index, letter in ending.text.char_list() {
+    name.add(
+      if capitals.any(at => Int(at) % 12 == index) { "{letter}".upper_ascii() } else { "{letter}" }
+    )
+  }
+
+  path = spot.path(name)
+  Fs.write_file(path, "")
+  if is_link {
+    io.rename(system.any_path(path), ".target")
+    file_details.make_symlink("/here/.target", system.any_path(path))
+  }
+
+  folder = grants.fake_folder().readable
+  match if spot.is_in_view() { ending.handling } else { :passed_over } {
+    :found => expect find_csv_files(folder) == [path]
+    :passed_over => expect find_csv_files(folder).is_empty()
+    :refused => expect read_archive_lossy(folder) fails error
+      and "{error}" == "{path} is compressed, so replace it with the unpacked file"
+  }
+}
+
+test "a folder's name may end as a compressed file's does" {
+  Fs.write_file("2024.csv.zip/a.csv", "")
+  expect find_csv_files(grants.fake_folder().readable) == ["2024.csv.zip/a.csv"]
 }
 
 test "files are found in order of their whole names" {
