@@ -5,7 +5,6 @@ SPEC.md leaves these open. Each says what the package does today.
 - **What format is the archive in?** CSV files that give refractivity by height. Working refractivity out from pressure, temperature and humidity is left to whoever fills the archive.
 - **What about a sounding that has no gradient,** such as one that stops below a kilometer? It can be neither a k nor ducting, so it fails the read. A caller can ask to go on without it, and is then told of each one.
 - **Should a file have to end with a line break?** It needn't, as in RFC 4180. So if it's cut off inside its last number, 360 is read as 36, and that sounding may be called ducting. Requiring one would catch that, but refuse some good files.
-- **Should compressed files be refused?** A name such as 2024.csv.gz is passed over like any other that doesn't end in `.csv`, so its soundings are left out without a word.
 - **Should spaces outside a cell's quotes be allowed,** as in `A, "calm, clear"`? They make the file bad, since that could be two cells or three. Repairing every file first makes a read over twice as slow.
 - **Is a thin duct ducting?** Only the gradient over the whole lowest kilometer counts. A trapping layer inside it isn't reported if that gradient is above the threshold.
 - **Which threshold, seasons and percentiles?** The threshold is -157 N-units per km. Seasons are December to February and so on, with all years pooled. The percentiles are the k that's reached in 99.9%, 99%, 90%, 50% and 10% of profiles.

@@ -42,6 +42,8 @@ demo/main.stet is a small planning tool:
 ## The archive
 Every .csv file in the folder and below it is read, apart from those with hidden names. Links to files are followed as long as they stay inside it. A link to a folder fails the read, even a lossy one, unless its name is hidden. The folder that you grant may itself be reached by a link.
 
+A file, or a link to one, whose name ends in `.csv.gz`, `.csv.bz2`, `.csv.xz`, `.csv.zst` or `.csv.zip`, in any case, fails either read too. Replace it with the unpacked file. Hidden names and all other endings, such as `.tar.gz`, are passed over.
+
 Each row is one level, and the rows with the same station and time are one sounding, in any order and in any files. Other columns are ignored.
 
 ```csv
@@ -102,7 +104,7 @@ The proofs start from the list of files that was found, and from the station, ti
 The compiler checks that the package reaches files only by listing and reading through the handle that it's given. That handle checks on every call that a name or a link stays inside the folder, which is tested on a real disk too.
 
 These are only tested:
-- **Finding the files,** with hidden names, links, hard-linked copies, and a disk that fails. That includes refusing links to folders, for which generated layouts are compared with a plain model.
+- **Finding the files,** with hidden names, links, hard-linked copies, and a disk that fails. That includes refusing compressed files and links to folders. Generated names and layouts of links are compared with a plain model.
 - **Reading a row:** splitting the CSV text, finding its columns, and each cell's form, limits and rounding. So it's only tested that a good file is accepted, and that a bad one's line and column are named.
 - **The season of a time outside the years 0 to 9999,** which no archive can hold.
 - **The printed text and the fake archive.**

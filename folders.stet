@@ -4,15 +4,18 @@ part of refractivity
 
 // Something in the folder that may hold soundings, and isn't read. Its name is relative to the
 // folder.
-pub type BadEntry = link_to_folder(Text)
+pub type BadEntry = link_to_folder(Text) | compressed(Text)
 
 BadEntry is Shown {
   fn text(self) -> Text {
     match self {
       :link_to_folder(name) => "{name} is a link to a folder, and links to folders aren't followed"
+      :compressed(name) => "{name} is compressed, so replace it with the unpacked file"
     }
   }
 }
+
+const compressed_endings: List<Text> = [".csv.gz", ".csv.bz2", ".csv.xz", ".csv.zst", ".csv.zip"]
 
 // Returns the names in order. A link to a file counts as that file, under the link's own name.
 fn find_csv_files(folder: grants.Readable) -> List<Text> {
@@ -20,7 +23,13 @@ fn find_csv_files(folder: grants.Readable) -> List<Text> {
   for entry in folder.walk(name => not is_hidden(name)) {
     if is_hidden(entry.name) or entry.stat.kind is :folder { continue }
     if entry.stat.kind is :link { check_link_leads_to_file(folder, entry.name) }
-    if entry.name.lower_ascii().ends_with(".csv") { files.push(entry.name) }
+
+    lower_name = entry.name.lower_ascii()
+    if compressed_endings.any(ending => lower_name.ends_with(ending)) {
+      fail BadEntry.compressed(entry.name)
+    }
+
+    if lower_name.ends_with(".csv") { files.push(entry.name) }
   }
 
   files

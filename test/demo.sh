@@ -50,6 +50,10 @@ done
 ln -s granted "$work/way-in"
 "$work/demo" "$work/way-in" | diff - demo/expected.txt
 
+touch "$work/granted/2024.csv.gz"
+expect_refusal "2024.csv.gz is compressed, so replace it with the unpacked file"
+rm "$work/granted/2024.csv.gz"
+
 # The two links are hard-linked copies, which lead to different stations.
 mkdir -p "$work/copies/a/.raw" "$work/copies/b/.raw"
 cp demo/soundings/harbor.csv "$work/copies/a/.raw/all.csv"
