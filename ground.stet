@@ -18,7 +18,7 @@ fn ground_of(by_time: Launches) -> Height {
     }
   }
 
-  starts = by_time.values().map(levels => lowest_height(levels))
+  starts = by_time.map((_, levels) => lowest_height(levels))
   prove starts.map(start => start.units) == starts_of(by_time)
   lower_median(starts)
 }
@@ -78,6 +78,6 @@ spec fn is_lower_median(median: Int, starts: [Int]) -> Bool {
     and 2 * starts.count(start => start < median) < starts.size
 }
 
-spec fn starts_of(by_time: Launches) -> [Int] { by_time.values().map(levels => start_of(levels)) }
+spec fn starts_of(by_time: Launches) -> [Int] { by_time.map((_, levels) => start_of(levels)) }
 
 spec fn start_of(levels: [Level]) -> Int { levels.map(level => level.height.units).min() else 0 }
