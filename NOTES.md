@@ -1,13 +1,7 @@
 # Notes
 
 ## Open questions
-SPEC.md leaves these open. Each says what the package does today.
-- **What format is the archive in?** CSV files that give refractivity by height. Working refractivity out from pressure, temperature and humidity is left to whoever fills the archive.
-- **What about a sounding that has no gradient,** such as one that stops below a kilometer? It can be neither a k nor ducting, so it fails the read. A caller can ask to go on without it, and is then told of each one.
-- **Should a file have to end with a line break?** It needn't, as in RFC 4180. So if it's cut off inside its last number, 360 is read as 36, and that sounding may be called ducting. Requiring one would catch that, but refuse some good files.
-- **Should spaces outside a cell's quotes be allowed,** as in `A, "calm, clear"`? They make the file bad, since that could be two cells or three. Repairing every file first makes a read over twice as slow.
-- **Is a thin duct ducting?** Only the gradient over the whole lowest kilometer counts. A trapping layer inside it isn't reported if that gradient is above the threshold.
-- **Which threshold, seasons and percentiles?** The threshold is -157 N-units per km. Seasons are December to February and so on, with all years pooled. The percentiles are the k that's reached in 99.9%, 99%, 90%, 50% and 10% of profiles.
+None.
 
 ## Rules that must always hold
 1. Every profile is reported either with a positive, finite k or as ducting, and never both.
@@ -20,12 +14,16 @@ SPEC.md leaves these open. Each says what the package does today.
 8. Every sounding in the archive is counted once or listed as skipped, or else the read fails.
 
 ## Other rules
+- Working refractivity out from pressure, temperature and humidity is left to whoever fills the archive.
+- Only the gradient over the whole lowest kilometer counts. A trapping layer inside it isn't reported if that gradient is above the threshold.
+- Seasons are December to February and so on, with all years pooled.
 - A profile's season goes by its date in UTC. A time has to be in RFC 3339 form, with a `Z` or an offset.
 - A number that's halfway between two thousandths is rounded away from zero. The limits on a cell apply after rounding.
 - The top of the kilometer is interpolated between the nearest levels.
 - A row that's repeated counts once. Two refractivities at one height leave a sounding with no gradient only if that's its lowest level, or a nearest level to the top of the kilometer.
 - If a sounding has no gradient for several reasons, the first of these is given: it's too shallow, it has two refractivities at one height, it has too wide a gap, or it starts off the ground. Heights in a reason have no trailing zeros.
 - Files and folders whose names start with a dot are passed over. Case doesn't matter in `.csv` or in a column's name, but it does in a station's. Spaces of any kind around a cell's text are ignored. Otherwise, stations are the same only if their names have the same characters.
+- Spaces outside a cell's quotes, as in `A, "calm, clear"`, make the file bad, since that could be two cells or three.
 - Only the four columns that are used have to have names of their own. Every row has to have as many cells as the header.
 - A link to a file counts as that file, under the link's own name. A link that leads out of the folder, to nothing, or to a folder that can't be listed fails the read as unreadable, since there's no telling what's there.
 - A folder with no soundings fails the read. So does a bad or unreadable file, even if the read is lossy. A file with just a header adds nothing, and an empty one is bad.

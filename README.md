@@ -24,7 +24,7 @@ It prints lines like this one:
 
 | Call | What it gives |
 |-|-|
-| `read_archive(folder)` | Each station's profiles. It fails, and says where, if any file or sounding can't be used. |
+| `read_archive(folder)` | Each station's profiles. It fails, and says where, if any file, link or sounding can't be used. |
 | `read_archive_lossy(folder)` | The same, but it skips and lists the soundings that have no gradient. |
 | `profile.bending()` | `:k(k)` or `:ducting`. A k is an exact decimal, and `F64(k)` makes it a float. |
 | `summarize(profiles, season)` | A report with the season's `k_factors` and its `ducting_count`. |
@@ -55,6 +55,8 @@ HARBOR,2025-01-10T00:00:00Z,1450,263.0
 
 Heights are from -500 to 60,000 m and refractivities from 0 to 600 N-units, so a blank or a mark such as -9999 is refused. A mark that's in range isn't, so leave out a level that has no value. Numbers are read to the nearest thousandth.
 
+The last line needn't end with a line break, so **a file that's cut off inside its last number can't be detected.** If 360 is cut to 36, it's read as 36, and that sounding may be called ducting.
+
 A sounding is measured from its own lowest level. It has no gradient if:
 - It doesn't reach a kilometer above that level.
 - It has two refractivities at that level, or at a nearest one to the top of the kilometer.
@@ -84,7 +86,7 @@ test "summer on the coast has ducts" with refractivity {
 ## What's proved
 From a file's rows to an archive:
 - A read that succeeds has gone through every row of every file that it found, and none was bad. A sounding has just the levels of the rows with its station and time.
-- In a lossy read, each sounding becomes exactly one profile, with its own time and the gradient of its own levels, or else exactly one skipped entry, with the reason. Nothing else is reported. Stations are in order of name, and profiles in order of time.
+- In a lossy read, each sounding that was read becomes exactly one profile, with its own time and the gradient of its own levels, or else exactly one skipped entry, with the reason. Nothing else is reported. Stations are in order of name, and profiles in order of time.
 - A station's ground is the lower median of all its soundings' lowest heights. No profile comes from a sounding that starts more than 100 m from it, and any other is skipped only if its own levels are refused.
 - Once the files are read, a lossy read fails only if they had no soundings. `read_archive` gives the same archive if nothing was skipped, and otherwise fails with the first sounding that was.
 
