@@ -30,6 +30,8 @@ fn lower_median(heights: [Height]) -> Height {
 
   sorted = heights.sorted()
   middle = (sorted.size - 1) / 2
+
+  // None up to the middle is higher than it, and none from there on is lower.
   prove sorted[..middle + 1].count(height => height <= sorted[middle]) == middle + 1
   prove sorted[middle..].count(height => height < sorted[middle]) == 0
   sorted[middle]
