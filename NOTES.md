@@ -8,23 +8,27 @@ None.
 2. A gradient at or past the trapping threshold is always ducting, and no other is.
 3. A season's percentiles come only from that season's profiles that aren't ducting.
 4. A season's report says how many profiles were left out as ducting, and none goes missing or counts twice.
-5. I'm never told that the beam bends more than the archive says, read to three places. Rounding and percentiles err toward a lower k, which asks for more clearance.
+5. I'm never told that the beam bends more than the archive says, read to three places. A weather row says its N, to the nearest thousandth. From there on, rounding and percentiles err toward a lower k, which asks for more clearance.
 6. The package reads nothing outside the folder that I gave it.
 7. No k and no duct comes from a sounding that starts more than 100 m from its station's ground, or from interpolating across more than 2,000 m.
-8. Every sounding in the archive is counted once or listed as skipped, or else the read fails.
+8. Every sounding in the archive is counted once or listed as skipped, or else the read fails. Blanks never make one disappear.
+9. A missing value is never taken for a number.
+10. A weather file gives exactly the profiles that it would with each row's N, as I'd get it for that one reading, written in a `refractivity` column.
 
 ## Other rules
-- Working refractivity out from pressure, temperature and humidity is left to whoever fills the archive.
 - Only the gradient over the whole lowest kilometer counts. A trapping layer inside it isn't reported if that gradient is above the threshold.
 - Seasons are December to February and so on, with all years pooled.
 - A profile's season goes by its date in UTC. A time has to be in RFC 3339 form, with a `Z` or an offset.
-- A number that's halfway between two thousandths is rounded away from zero. The limits on a cell apply after rounding.
+- A number that's halfway between two thousandths is rounded away from zero. The limits on a cell apply after rounding, and so do those on a dew point's excess and on an N that's worked out.
+- A row with no height isn't complete, so its N isn't worked out, and can't be refused as out of range.
 - The top of the kilometer is interpolated between the nearest levels.
 - A row that's repeated counts once. Two refractivities at one height leave a sounding with no gradient only if that's its lowest level, or a nearest level to the top of the kilometer.
-- If a sounding has no gradient for several reasons, the first of these is given: it's too shallow, it has two refractivities at one height, it has too wide a gap, or it starts off the ground. Heights in a reason have no trailing zeros.
+- If a sounding has no gradient for several reasons, the first of these is given: it has no complete level, it's too shallow, it has two refractivities at one height, it has too wide a gap, or it starts off the ground. Heights in a reason have no trailing zeros.
+- Only a read of an archive says that a sounding has no complete level. To `gradient_of`, an empty list is too shallow.
 - Files and folders whose names start with a dot are passed over. Case doesn't matter in `.csv` or in a column's name, but it does in a station's. Spaces of any kind around a cell's text are ignored. Otherwise, stations are the same only if their names have the same characters.
 - Spaces outside a cell's quotes, as in `A, "calm, clear"`, make the file bad, since that could be two cells or three.
-- Only the four columns that are used have to have names of their own. Every row has to have as many cells as the header.
+- Only the columns that a file uses have to have names of their own. Every row has to have as many cells as the header.
+- A file that has neither `refractivity` nor enough weather columns is told of both, with every weather column that it lacks.
 - A link to a file counts as that file, under the link's own name. A link that leads out of the folder, to nothing, or to a folder that can't be listed fails the read as unreadable, since there's no telling what's there.
 - A folder with no soundings fails the read. So does a bad or unreadable file, even if the read is lossy. A file with just a header adds nothing, and an empty one is bad.
 - Stations come in order of name, and profiles in order of time. A skipped sounding is in no season's counts.
