@@ -11,4 +11,4 @@ import io
 import time
 import unicode
 
-part bending, gradient, seasons, percentiles, soundings, ground, measure, folders, archive
+part bending, gradient, seasons, percentiles, weather, soundings, ground, measure, folders, archive
