@@ -265,7 +265,9 @@ test "a lossy read still refuses a bad file" {
 
 // There are few of each, so that rows often belong to the same sounding.
 type Few = Int where 0 <= it <= 2
-data SampleRow { file: Few, station: Few, day: Few, height: Few, is_dry: Bool }
+
+// A missing height or `is_dry` leaves a cell blank.
+data SampleRow { file: Few, station: Few, day: Few, height: Few?, is_dry: Bool? }
 
 test "each sounding is reported or skipped once, however its rows are filed" (
   first: SampleRow,
@@ -273,8 +275,10 @@ test "each sounding is reported or skipped once, however its rows are filed" (
 ) {
   rows = [first].list() + rest
   line_of_each = rows.map(row => {
-    refractivity = (if row.is_dry { 300 } else { 350 }) - row.height * 90
-    "S{row.station},2025-07-0{row.day + 1}T12:00:00Z,{row.height * 700},{refractivity}"
+    height = row.height.map(step => "{step * 700}") else ""
+    fall = (row.height else 0) * 90
+    refractivity = row.is_dry.map(is_dry => "{(if is_dry { 300 } else { 350 }) - fall}") else ""
+    "S{row.station},2025-07-0{row.day + 1}T12:00:00Z,{height},{refractivity}"
   })
 
   put("together/all.csv", line_of_each.reversed().map(line => line[..]))

@@ -14,8 +14,9 @@ pub type Refractivity = NUnits where 0 <= it <= 600
 
 pub data Level { height: Height, refractivity: Refractivity }
 
-// Why a sounding has no gradient. A conflict is two different refractivities at one height.
-pub type Flaw = too_shallow | conflict(Height) | gap(Gap) | off_ground(OffGround)
+// Why a sounding has no gradient. A conflict is two different refractivities at one height. Only a
+// read of an archive gives `no_level`, for a sounding whose rows all have blanks.
+pub type Flaw = no_level | too_shallow | conflict(Height) | gap(Gap) | off_ground(OffGround)
 
 // The nearest levels to the top of the kilometer are too far apart to interpolate between.
 pub data Gap { below: Height, above: Height }
@@ -27,6 +28,7 @@ pub data OffGround { start: Height, ground: Height }
 Flaw is Shown {
   fn text(self) -> Text {
     match self {
+      :no_level => "it has no complete level"
       :too_shallow => "it doesn't reach a kilometer above its lowest level"
       :conflict(height) => "it has two refractivities at {in_meters(height)}"
       :gap(Gap { below, above }) =>
@@ -50,7 +52,7 @@ const max_gap: Meters = 2000
 // The result is rounded up, so it reaches the trapping threshold exactly when the true value does.
 pub fn gradient_of(levels: [Level]) -> Gradient fails Flaw uses nothing {
   claim never panics
-  claim never fails :off_ground(_)
+  claim never fails :no_level | :off_ground(_)
   claim (fails :too_shallow) == not spans_a_kilometer(levels)
   claim if fails :conflict(height) {
     any a in levels {

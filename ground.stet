@@ -6,20 +6,20 @@ part of refractivity
 const max_distance_from_ground: Meters = 100
 
 // Returns the median of the soundings' lowest heights, or the lower of the middle two. Those that
-// have no gradient count too.
-fn ground_of(by_time: Launches) -> Height {
-  proved require not by_time.is_empty(), every _, levels in by_time { not levels.is_empty() }
-
+// have no gradient count too, so long as they have a level. If none does, there's no ground.
+fn ground_of(by_time: Launches) -> Height? {
   claim never panics
-  claim is_lower_median(result.units, starts_of(by_time))
+  claim (result is none) == every _, levels in by_time { levels.is_empty() }
+  claim if result is some(ground) { is_lower_median(ground.units, starts_of(by_time)) }
   claim every _, levels in by_time {
-    if (start_of(levels) - result.units).abs() <= 100_000 {
+    if result is some(ground) and (start_of(levels) - ground.units).abs() <= 100_000 {
       starts_near_the_ground(levels, by_time)
     }
   }
 
-  starts = by_time.map((_, levels) => lowest_height(levels))
+  starts = by_time.filter_map((_, levels) => lowest_height(levels))
   prove starts.map(start => start.units) == starts_of(by_time)
+  if starts.is_empty() { return none }
   lower_median(starts)
 }
 
@@ -38,9 +38,13 @@ fn lower_median(heights: [Height]) -> Height {
 }
 
 // The ground only decides whether a sounding counts. It's still measured from its own lowest level.
-fn gradient_near(ground: Height, levels: [Level]) -> Gradient fails Flaw {
-  claim if gradient_of(levels) fails flaw { fails same and same == flaw }
-  claim if gradient_of(levels) returns gradient {
+fn gradient_near(station_ground: Height?, levels: [Level]) -> Gradient fails Flaw {
+  claim (fails :no_level) == (levels.is_empty() or station_ground is none)
+  claim if station_ground is not none and not levels.is_empty() {
+    if gradient_of(levels) fails flaw { fails same and same == flaw }
+  }
+
+  claim if station_ground is some(ground) and gradient_of(levels) returns gradient {
     if (start_of(levels) - ground.units).abs() <= 100_000 {
       succeeds and result == gradient
     } else {
@@ -48,8 +52,9 @@ fn gradient_near(ground: Height, levels: [Level]) -> Gradient fails Flaw {
     }
   }
 
+  start = lowest_height(levels) else fail Flaw.no_level
+  ground = station_ground else fail Flaw.no_level  // None of the station's soundings has one.
   gradient = gradient_of(levels)
-  start = lowest_height(levels)
   if (start - ground).abs() > max_distance_from_ground {
     fail Flaw.off_ground(OffGround { start, ground })
   }
@@ -57,10 +62,11 @@ fn gradient_near(ground: Height, levels: [Level]) -> Gradient fails Flaw {
   gradient
 }
 
-fn lowest_height(levels: [Level]) -> Height {
-  claim result.units == start_of(levels)
+fn lowest_height(levels: [Level]) -> Height? {
+  claim (result is none) == levels.is_empty()
+  claim if result is some(height) { height.units == start_of(levels) }
 
-  (levels.min_by(level => level.height) else panic("a sounding has a level")).height
+  levels.min_by(level => level.height)?.height
 }
 
 // The claims above, and those of `read_archive_lossy`, are written in these terms. They count in
@@ -70,8 +76,8 @@ fn lowest_height(levels: [Level]) -> Height {
 // than that above it, and fewer than half are further below it.
 spec fn starts_near_the_ground(levels: [Level], by_time: Launches) -> Bool {
   starts = starts_of(by_time)
-  2 * starts.count(start => start <= start_of(levels) + 100_000) >= by_time.size
-    and 2 * starts.count(start => start < start_of(levels) - 100_000) < by_time.size
+  2 * starts.count(start => start <= start_of(levels) + 100_000) >= starts.size
+    and 2 * starts.count(start => start < start_of(levels) - 100_000) < starts.size
 }
 
 spec fn is_lower_median(median: Int, starts: [Int]) -> Bool {
@@ -80,6 +86,9 @@ spec fn is_lower_median(median: Int, starts: [Int]) -> Bool {
     and 2 * starts.count(start => start < median) < starts.size
 }
 
-spec fn starts_of(by_time: Launches) -> [Int] { by_time.map((_, levels) => start_of(levels)) }
+// A sounding with no level has no start.
+spec fn starts_of(by_time: Launches) -> [Int] {
+  by_time.filter_map((_, levels) => if levels.is_empty() { none } else { start_of(levels) })
+}
 
 spec fn start_of(levels: [Level]) -> Int { levels.map(level => level.height.units).min() else 0 }

@@ -50,8 +50,6 @@ fn Soundings.measure(self) -> LossyArchive {
 }
 
 fn measure_station(station: Str, by_time: Launches) -> (List<Profile>, List<BadSounding>) {
-  proved require not by_time.is_empty(), every _, levels in by_time { not levels.is_empty() }
-
   claim every launched, levels in by_time {
     is_reported(station, ground_of(by_time), launched, levels, result.0, result.1)
   }
@@ -105,7 +103,7 @@ spec fn has_every_sounding(lossy: LossyArchive, soundings: Soundings) -> Bool {
 
 spec fn is_reported(
   station: Str,
-  ground: Height,
+  ground: Height?,
   launched: Moment,
   levels: [Level],
   profiles: [Profile],

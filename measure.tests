@@ -114,3 +114,35 @@ test "of several reasons, depth and conflicts come first, then the gap, and then
     "A 8: it has two refractivities at 9000 m",
   ]
 }
+
+test "a row with a blank plays no part in conflicts, gaps or where a sounding starts" {
+  rows = rows_of("A", [[(12, 320), (1012, 280)], [(12, 320), (500, 300), (3000, 200)]])
+  put_rows("a.csv", rows)
+  without_blanks = read_lossy()
+  expect reasons() == ["A 2: it has no level between 500 m and 3000 m"]
+
+  blank = each("-200,", "12,", "1012,", "1500,", "20000,", ",290", ",")
+  put_rows("a.csv", "A,{launch_on(0)},{blank}\n{rows}A,{launch_on(1)},{blank}\n")
+  expect read_lossy() == without_blanks
+}
+
+test "a sounding with no level fails a strict read, and a lossy one lists it" {
+  put_rows("a.csv", "A,{launch_on(0)},12,\nA,{launch_on(0)},,280\n")
+  expect reasons() == ["A 1: it has no complete level"]
+  expect read_lossy().archive["A"].is_empty()
+  expect read_archive(grants.fake_folder().readable) fails :bad_sounding(bad)
+    and bad.flaw == :no_level
+}
+
+test "soundings that have no level don't count toward the ground" {
+  height = each("-400", "9000", "")
+  put_rows("a.csv", rows_of("A", [[(12, 320), (1012, 280)], [(760, 290), (1760, 255)]]))
+  put_rows("b.csv", [2, 3, 4].map(day => "A,{launch_on(day)},{height},\n").join(""))
+  expect reasons() == [
+    "A 2: it starts at 760 m, but its station's ground is at 12 m",
+    "A 3: it has no complete level",
+    "A 4: it has no complete level",
+    "A 5: it has no complete level",
+  ]
+  expect k_factors_at("A") == [1.341]
+}

@@ -29,12 +29,11 @@ BadFile is Shown {
 // Rows with the same station and time are one sounding, whichever files they're in. So files that
 // overlap don't make a sounding count twice.
 type Soundings { by_station: Map<Text, Launches> = Map() }
-  // There's no station or sounding without a level, so each one comes from a row.
-  claim every _, by_time in @by_station {
-    not by_time.is_empty() and every _, levels in by_time { not levels.is_empty() }
-  }
+  // There's no station without a sounding, so each one comes from a row.
+  claim every _, by_time in @by_station { not by_time.is_empty() }
 
-// The levels of each of a station's soundings, by its time.
+// The levels of each of a station's soundings, by its time. One whose rows all have blanks is here
+// too, with no levels.
 type Launches = Map<Moment, List<Level>>
 
 fn Soundings.add_file(edit self, file: Str, text: Str) fails BadFile {
@@ -68,7 +67,13 @@ fn Soundings.add(edit self, row: Row) {
       == ((old self).has(station, launched, level) or row.says(station, launched, level))
   }
 
-  @by_station.get_or_insert(row.station, Map()).get_or_insert(row.time, []).push(row.level)
+  claim every station: Text, launched: Moment {
+    @has_sounding(station, launched)
+      == ((old self).has_sounding(station, launched) or row.is_from(station, launched))
+  }
+
+  edit levels = @by_station.get_or_insert(row.station, Map()).get_or_insert(row.time, [])
+  if row.level is some(level) { levels.push(level) }
 }
 
 // How many cells a file's rows have, and where the cell for each of `Column.all` is.
@@ -88,7 +93,8 @@ fn read_header(cells: [Text]) -> Header fails Fault {
   Header { width: cells.size, places }
 }
 
-type Row { station: Str, time: Moment, level: Level }
+// A row has no level if a value that it needs is blank.
+type Row { station: Str, time: Moment, level: Level? }
 
 // Names the first column whose cell is wrong.
 fn read_row(header: Header, cells: [Text]) -> Row fails Fault {
@@ -98,11 +104,22 @@ fn read_row(header: Header, cells: [Text]) -> Row fails Fault {
   station = cell(header, cells, :station)
   if station.is_empty() { fail :bad_cell(:station) }
   launched = time.parse(cell(header, cells, :time)) else fail :bad_cell(:time)
-  height = read_height(cell(header, cells, :height_m)) else fail :bad_cell(:height_m)
-  refractivity =
-    read_refractivity(cell(header, cells, :refractivity)) else fail :bad_cell(:refractivity)
+  Row { station, time: launched, level: read_level(header, cells) }
+}
 
-  Row { station, time: launched, level: Level { height, refractivity } }
+// Every cell is checked, even if a blank has already cost the row its level.
+fn read_level(header: Header, cells: [Text]) -> Level? fails Fault {
+  height = read_value(header, cells, :height_m, read_height)
+  refractivity = read_value(header, cells, :refractivity, read_refractivity)
+  Level { height: try height, refractivity: try refractivity }
+}
+
+// Returns none for a blank.
+fn read_value<T: Plain>(header: Header, cells: [Text], column: Column, parse: fn(Str) -> T?) -> T?
+    fails Fault {
+  text = cell(header, cells, column)
+  if text.is_empty() { return none }
+  some(parse(text) else fail Fault.bad_cell(column))
 }
 
 fn cell(header: Header, cells: [Text], column: Column) -> Str {
@@ -148,9 +165,16 @@ const exponent_marks = ascii_set("eE")
 
 // The claims above, and those of `read_soundings`, are written in these terms.
 
-// The levels are those that were there before, and those of the rows that have been read since.
+// The soundings and their levels are those that were there before, and those of the rows that have
+// been read since. A row makes a sounding whether or not it has a level.
 spec fn gathers_the_rows_read(now: Soundings, earlier: Soundings) -> Bool {
-  every station: Text, launched: Moment, level: Level {
+  has_their_soundings = every station: Text, launched: Moment {
+    now.has_sounding(station, launched)
+      == (earlier.has_sounding(station, launched)
+        or any read_row returned row { row.is_from(station, launched) })
+  }
+
+  has_their_soundings and every station: Text, launched: Moment, level: Level {
     now.has(station, launched, level)
       == (earlier.has(station, launched, level)
         or any read_row returned row { row.says(station, launched, level) })
@@ -166,12 +190,20 @@ spec fn has_read_every_row(text: Str) -> Bool {
     and read_row never failed _
 }
 
+spec fn Soundings.has_sounding(self, station: Str, launched: Moment) -> Bool {
+  @by_station.get(station) is some(by_time) and by_time.has(launched)
+}
+
 spec fn Soundings.has(self, station: Str, launched: Moment, level: Level) -> Bool {
   @by_station.get(station) is some(by_time)
     and by_time.get(launched) is some(levels)
     and levels.has(level)
 }
 
+spec fn Row.is_from(self, station: Str, launched: Moment) -> Bool {
+  @station == station and @time == launched
+}
+
 spec fn Row.says(self, station: Str, launched: Moment, level: Level) -> Bool {
-  @station == station and @time == launched and @level == level
+  @is_from(station, launched) and @level == level
 }

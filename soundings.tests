@@ -140,7 +140,11 @@ test "a bad cell, or a mark for a missing value, is refused with its line and co
     ("A,2025-07-01T12:00:00Z,-999,320", Column.height_m),
     ("A,2025-07-01T12:00:00Z,99999,320", Column.height_m),
     ("A,2025-07-01T12:00:00Z,1e400,320", Column.height_m),
-    ("A,2025-07-01T12:00:00Z,0,", Column.refractivity),
+    ("A, ,0,320", Column.time),
+    (",2025-07-01T12:00:00Z,,", Column.station),
+    ("A,,,", Column.time),
+    ("A,2025-07-01T12:00:00Z,-9999,", Column.height_m),
+    ("A,2025-07-01T12:00:00Z,,-9999", Column.refractivity),
     ("A,2025-07-01T12:00:00Z,0,NaN", Column.refractivity),
     ("A,2025-07-01T12:00:00Z,0,320.00000000000000001?", Column.refractivity),
     ("A,2025-07-01T12:00:00Z,0,-9999", Column.refractivity),
@@ -149,6 +153,13 @@ test "a bad cell, or a mark for a missing value, is refused with its line and co
 
   expect soundings_in("{header}A,2025-07-01T00:00:00Z,0,320\n{row}") fails BadFile(bad)
     and bad == BadFile { file: "a.csv", line: 3, fault: :bad_cell(column) }
+}
+
+test "a row with a blank gives no level, but its sounding exists" {
+  blank = each("", "  ", "\t\u{a0}", `""`)
+  cells = each("0,{blank}", "{blank},320", "{blank},{blank}")
+  soundings = soundings_in(header + "A,2025-07-01T12:00:00Z,{cells}")
+  expect soundings.by_station["A"].values() == [[]]
 }
 
 test "a file has to have every column, in every row" {
