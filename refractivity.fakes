@@ -44,7 +44,7 @@ pub fn fake_archive() -> Archive {
 // Returns a file that reads back as these profiles, for a test that needs a station of its own.
 pub fn fake_csv(station: Str, profiles: [Profile]) -> Text {
   var file = csv.Writer.for_programs(',', line_ending: :lf)
-  file.write_row(Column.all.map(column => Text(column.name)))
+  file.write_row(["station", "time", "height_m", "refractivity"])
   for profile in profiles {
     // Centering the change on 300 keeps both levels in range, whatever the gradient.
     ground = NUnits.units(300_000 - profile.gradient.units / 2)

@@ -7,23 +7,45 @@ pub table Column | holds: Str {
   time           | "a time such as 2025-07-01T12:00:00Z"
   height_m       | "a number from -500 to 60000"
   refractivity   | "a number from 0 to 600"
+  pressure_hpa   | "a number from 0.1 to 1100"
+  temperature_c  | "a number from -120 to 60"
+  dewpoint_c     | "a number from -150 to 60"
+  humidity_pct   | "a number from 0 to 110"
 }
 
 // `file` is relative to the archive's folder.
 pub data BadFile { file: Text, line: Size, fault: Fault }
 
-pub type Fault = not_csv(csv.ErrorKind) | missing_column(Column) | bad_cell(Column)
+// `missing_weather` is for a file with no refractivity column, and only some of the weather columns
+// that it needs instead. It lists those that it lacks.
+pub type Fault =
+  | not_csv(csv.ErrorKind)
+  | missing_column(Column)
+  | missing_weather(List<Column>)
+  | bad_cell(Column)
+  | bad_reading(BadReading)
 
 BadFile is Shown {
   fn text(self) -> Text {
     reason = match @fault {
       :not_csv(kind) => "{kind.message()}"
+      :missing_column(:refractivity) => describe_lack(weather_columns)
       :missing_column(column) => "there's no column called {column.name}"
+      :missing_weather(columns) => describe_lack(columns)
       :bad_cell(column) => "{column.name} has to be {column.holds}"
+      :bad_reading(bad) => "{bad}"
     }
 
     "{@file}, line {@line}: {reason}"
   }
+}
+
+fn describe_lack(columns: [Column]) -> Text {
+  needs = columns.filter(column => column is not :humidity_pct).map(column => {
+    if column is :dewpoint_c { "either dewpoint_c or humidity_pct" } else { "{column.name}" }
+  })
+
+  "there's no column called refractivity, and working it out needs {needs.join(" and ")}"
 }
 
 // Rows with the same station and time are one sounding, whichever files they're in. So files that
@@ -76,21 +98,49 @@ fn Soundings.add(edit self, row: Row) {
   if row.level is some(level) { levels.push(level) }
 }
 
-// How many cells a file's rows have, and where the cell for each of `Column.all` is.
-type Header { width: Size, places: List<Size> }
+// How many cells a file's rows have, and where the cell for each of `Column.all` is. A column has
+// no place if the file lacks it or doesn't use it.
+type Header { width: Size, places: List<Size?> }
+
+fn Header.place_of(self, column: Column) -> Size? {
+  @places.get(Int(column)) else panic("a header has an entry for every column")
+}
+
+const common_columns: List<Column> = [:station, :time, :height_m]
+const weather_columns: List<Column> = [:pressure_hpa, :temperature_c, :dewpoint_c, :humidity_pct]
 
 fn read_header(cells: [Text]) -> Header fails Fault {
   names = cells.map(name => unicode.trim(name).lower_ascii())
-  var places = List<Size>()
+  is_weather = not names.has(Column.refractivity.name)
+  var places = List<Size?>()
   for column in Column.all {
+    if weather_columns.has(column) and not is_weather {
+      places.push(none)
+      continue
+    }
+
     // Either could be meant.
     if names.count(name => name == column.name) > 1 { fail Fault.not_csv(:duplicate_column) }
-    places.push(
-      names.find_where(name => name == column.name) else fail Fault.missing_column(column)
-    )
+    place = names.find_where(name => name == column.name)
+    if place is none and common_columns.has(column) { fail Fault.missing_column(column) }
+    places.push(place)
   }
 
-  Header { width: cells.size, places }
+  header = Header { width: cells.size, places }
+  if is_weather { check_weather_columns(header) }
+  header
+}
+
+fn check_weather_columns(header: Header) fails Fault {
+  var lacking = weather_columns.filter(column => header.place_of(column) is none)
+  if lacking == weather_columns { fail Fault.missing_column(:refractivity) }
+
+  // One of these two is enough.
+  if not (lacking.has(:dewpoint_c) and lacking.has(:humidity_pct)) {
+    lacking.retain(column => column is :pressure_hpa | :temperature_c)
+  }
+
+  if not lacking.is_empty() { fail Fault.missing_weather(lacking) }
 }
 
 // A row has no level if a value that it needs is blank.
@@ -110,8 +160,34 @@ fn read_row(header: Header, cells: [Text]) -> Row fails Fault {
 // Every cell is checked, even if a blank has already cost the row its level.
 fn read_level(header: Header, cells: [Text]) -> Level? fails Fault {
   height = read_value(header, cells, :height_m, read_height)
-  refractivity = read_value(header, cells, :refractivity, read_refractivity)
-  Level { height: try height, refractivity: try refractivity }
+  if header.place_of(:refractivity) is not none {
+    refractivity = read_value(header, cells, :refractivity, read_refractivity)
+    return Level { height: try height, refractivity: try refractivity }
+  }
+
+  {
+    reading = read_weather(header, cells)
+    Level { height: try height, refractivity: refractivity_of(try reading) }
+  } catch BadReading(bad) {
+    fail Fault.bad_reading(bad)
+  }
+}
+
+// Returns none if a value that N needs is blank.
+fn read_weather(header: Header, cells: [Text]) -> Reading? fails Fault | BadReading {
+  pressure = read_value(header, cells, :pressure_hpa, read_pressure)
+  temperature = read_value(header, cells, :temperature_c, read_temperature)
+  dew_point = read_value(header, cells, :dewpoint_c, read_dew_point)
+  humidity = read_value(header, cells, :humidity_pct, read_humidity)
+  if dew_point is some(dew) and temperature is some(air) { check_dew_point(dew, air) }
+
+  moisture: Moisture = if dew_point is some(dew) {
+    :dewpoint_c(dew)
+  } else {
+    :humidity_pct(try humidity)
+  }
+
+  Reading { pressure_hpa: try pressure, temperature_c: try temperature, moisture }
 }
 
 // Returns none for a blank.
@@ -122,14 +198,23 @@ fn read_value<T: Plain>(header: Header, cells: [Text], column: Column, parse: fn
   some(parse(text) else fail Fault.bad_cell(column))
 }
 
+// A weather file may lack a dew point column or a humidity one, which is then blank in every row.
 fn cell(header: Header, cells: [Text], column: Column) -> Str {
-  place = header.places.get(Int(column)) else panic("a header has every column")
+  place = header.place_of(column) else return ""
   unicode.trim(cells.get(place) else panic("a row is as wide as its header"))
 }
 
 fn read_height(text: Str) -> Height? { Height.of(try read_rounded<Meters>(text)) }
 
 fn read_refractivity(text: Str) -> Refractivity? { Refractivity.of(try read_rounded<NUnits>(text)) }
+
+fn read_pressure(text: Str) -> Pressure? { Pressure.of(try read_rounded<Hectopascals>(text)) }
+
+fn read_temperature(text: Str) -> Temperature? { Temperature.of(try read_rounded<Celsius>(text)) }
+
+fn read_dew_point(text: Str) -> DewPoint? { DewPoint.of(try read_rounded<Celsius>(text)) }
+
+fn read_humidity(text: Str) -> Humidity? { Humidity.of(try read_rounded<Percent>(text)) }
 
 // A number that another program worked out often has many more digits than were measured.
 fn read_rounded<D: Decimal>(text: Str) -> D? {

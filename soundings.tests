@@ -181,8 +181,9 @@ test "a row has to be as wide as the header, even if the cells that are used are
 }
 
 test "each missing column is named" {
-  missing = each(Column.all)
-  names = Column.all.filter(column => column != missing).map(column => column.name)
+  columns: List<Column> = [:station, :time, :height_m, :refractivity]
+  missing = each(columns)
+  names = columns.filter(column => column != missing).map(column => column.name)
   expect soundings_in(names.join(",")) fails BadFile(bad) and bad.fault == :missing_column(missing)
 }
 
