@@ -249,3 +249,47 @@ test "spaces may be inside a cell's quotes, but not outside them" {
 test "no text makes the reader panic" (cells: (Text, Text, Text), rest: Text) {
   _ = soundings_in("{header}{cells.0},2025-07-01T12:00:00Z,{cells.1},{cells.2}\n{rest}") catch _ {}
 }
+
+const weather_header = "station,time,height_m,pressure_hpa,temperature_c,dewpoint_c,humidity_pct\n"
+
+// A weather file whose one row has just this value.
+fn with_only(column: Column, text: Str) -> Text {
+  cells = weather_columns.map(other => if other == column { Text(text) } else { "" })
+  "{weather_header}A,2025-07-01T12:00:00Z,,{cells.join(",")}"
+}
+
+test "a weather cell may round to a limit, but not past it, and the message gives the limits" {
+  (column, low, high, inside, outside) = each(
+    (Column.pressure_hpa, "0.1", "1100", "0.0995 1100.0004", "0.0994 1100.0005"),
+    (Column.temperature_c, "-120", "60", "-120.0004 60.0004", "-120.0005 60.0005"),
+    (Column.dewpoint_c, "-150", "60", "-150.0004 60.0004", "-150.0005 60.0005"),
+    (Column.humidity_pct, "0", "110", "-0.0004 110.0004", "-0.0005 110.0005"),
+  )
+
+  for text in "{low} {high} {inside}".words() { expect levels_in(with_only(column, text)) == [] }
+  for text in "{outside} -9999 NaN M - //".words() {
+    expect soundings_in(with_only(column, text)) fails BadFile(bad)
+      and "{bad}" == "a.csv, line 2: {column.name} has to be a number from {low} to {high}"
+  }
+}
+
+test "weather columns are found, and their numbers rounded, like any others" {
+  text = " DewPoint_C ,Time,note,TEMPERATURE_C,station,pressure_hPa,height_m\n"
+    + "21.0004,2025-07-01T12:00:00Z,calm, 19.9995 ,A,1e3,12"
+
+  expect levels_in(text) == [Level { height: 12, refractivity: 373.219 }]
+}
+
+test "a weather file can't repeat a weather column, or lack a common one" {
+  expect soundings_in("{weather_header.trim()},{each(weather_columns).name}") fails BadFile(bad)
+    and bad.fault == :not_csv(:duplicate_column)
+
+  missing = each(common_columns)
+  expect soundings_in(weather_header.replace(missing.name, "other")) fails BadFile(bad)
+    and bad.fault == :missing_column(missing)
+}
+
+test "no text in a weather file makes the reader panic" (cells: (Text, Text, Text, Text)) {
+  row = "A,2025-07-01T12:00:00Z,12,{cells.0},{cells.1},{cells.2},{cells.3}"
+  _ = soundings_in(weather_header + row) catch _ {}
+}

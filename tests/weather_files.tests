@@ -1,7 +1,9 @@
 // These see only what a caller would.
 
 import grants
-import refractivity { ArchiveError, KFactor, LossyArchive }
+import refractivity {
+  ArchiveError, DewPoint, Humidity, LossyArchive, Pressure, Reading, Temperature,
+}
 import system { FakeDisk }
 
 with Fs, Disk, FileInfo, FileControl = FakeDisk.new()
@@ -144,4 +146,74 @@ test "a bad row fails both reads, even if it would give no level" {
 test "a row with no height isn't complete, so its N can't be out of range" {
   put("a.csv", with_humidity, ["12,1013,15,20 _,1000,50,100 1012,900,9,60"])
   expect outline() == ["-8.249, k = 1.055"]
+}
+
+type Few = Int where 0 <= it <= 2
+
+// There are few days and heights, so that rows often make up a sounding.
+data WeatherRow {
+  day: Few,
+  height: Few,
+  pressure: Pressure,
+  temperature: Temperature,
+  dew_point: DewPoint,
+  humidity: Humidity,
+  blanks: List<Blank>,
+}
+
+type Blank = height | pressure | temperature | dew_point | humidity
+
+fn WeatherRow.cell(self, column: Blank) -> Text {
+  if @blanks.has(column) { return "_" }
+  match column {
+    :height => "{@height * 700}"
+    :pressure => "{@pressure}"
+    :temperature => "{@temperature}"
+    :dew_point => "{@dew_point}"
+    :humidity => "{@humidity}"
+  }
+}
+
+// Returns the cell for the row's N, as a caller would work it out, or none if the row is bad.
+fn WeatherRow.converted(self) -> Text? {
+  has_dew_point = not @blanks.has(:dew_point)
+  if has_dew_point and not @blanks.has(:temperature) and @dew_point > @temperature + 1 {
+    return none
+  }
+
+  lacks_moisture = not has_dew_point and @blanks.has(:humidity)
+  if lacks_moisture or @blanks.has(:pressure) or @blanks.has(:temperature) { return "_" }
+  n = refractivity.refractivity_of(Reading {
+    pressure_hpa: @pressure,
+    temperature_c: @temperature,
+    moisture: if has_dew_point { :dewpoint_c(@dew_point) } else { :humidity_pct(@humidity) },
+  }) catch _ {
+    return if @blanks.has(:height) { "_" } else { none }
+  }
+
+  "{n}"
+}
+
+test "a weather file gives just what it would with each row's N, and loses no sounding" (
+  rows: List<WeatherRow>,
+) {
+  var weather: List<Text> = [Text(ordinary.replace(" ", ",_ ")) + ",_", "", "", ""]
+  var converted: List<Text> = ["12,328.244 780,291.532 1480,261.676", "", "", ""]
+  for row in rows {
+    cells = Blank.all.map(column => row.cell(column)).join(",")
+    if row.converted() is some(n) {
+      weather[row.day + 1].add(" {cells}")
+      converted[row.day + 1].add(" {row.cell(:height)},{n}")
+    } else {
+      put("a.csv", with_both, [cells])
+      expect read_lossy() fails :bad_file(bad) and bad.line == 2 and bad.fault is :bad_reading(_)
+    }
+  }
+
+  put("a.csv", with_both, weather.map(sounding => sounding[..]))
+  lossy = read_lossy()
+  expect lossy.archive["A"].size + lossy.skipped.size == weather.count(day => not day.is_empty())
+
+  put("a.csv", "height_m,refractivity", converted.map(sounding => sounding[..]))
+  expect read_lossy() == lossy
 }
