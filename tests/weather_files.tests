@@ -148,25 +148,18 @@ test "a row with no height isn't complete, so its N can't be out of range" {
   expect outline() == ["-8.249, k = 1.055"]
 }
 
-type Few = Int where 0 <= it <= 2
-
-// There are few days and heights, so that rows often make up a sounding.
 data WeatherRow {
-  day: Few,
-  height: Few,
   pressure: Pressure,
   temperature: Temperature,
   dew_point: DewPoint,
   humidity: Humidity,
-  blanks: List<Blank>,
 }
 
-type Blank = height | pressure | temperature | dew_point | humidity
+type Cell = height | pressure | temperature | dew_point | humidity
 
-fn WeatherRow.cell(self, column: Blank) -> Text {
-  if @blanks.has(column) { return "_" }
-  match column {
-    :height => "{@height * 700}"
+fn WeatherRow.text_of(self, cell: Cell) -> Text {
+  match cell {
+    :height => "12"
     :pressure => "{@pressure}"
     :temperature => "{@temperature}"
     :dew_point => "{@dew_point}"
@@ -174,46 +167,47 @@ fn WeatherRow.cell(self, column: Blank) -> Text {
   }
 }
 
-// Returns the cell for the row's N, as a caller would work it out, or none if the row is bad.
-fn WeatherRow.converted(self) -> Text? {
-  has_dew_point = not @blanks.has(:dew_point)
-  if has_dew_point and not @blanks.has(:temperature) and @dew_point > @temperature + 1 {
+// Returns the row's N as a caller would work it out, or _ if it has none, or none if it's bad.
+fn WeatherRow.converted(self, blanks: [Cell]) -> Text? {
+  has_dew_point = not blanks.has(:dew_point)
+  if has_dew_point and not blanks.has(:temperature) and @dew_point > @temperature + 1 {
     return none
   }
 
-  lacks_moisture = not has_dew_point and @blanks.has(:humidity)
-  if lacks_moisture or @blanks.has(:pressure) or @blanks.has(:temperature) { return "_" }
-  n = refractivity.refractivity_of(Reading {
+  lacks_moisture = not has_dew_point and blanks.has(:humidity)
+  if lacks_moisture or blanks.has(:pressure) or blanks.has(:temperature) { return "_" }
+  reading = Reading {
     pressure_hpa: @pressure,
     temperature_c: @temperature,
     moisture: if has_dew_point { :dewpoint_c(@dew_point) } else { :humidity_pct(@humidity) },
-  }) catch _ {
-    return if @blanks.has(:height) { "_" } else { none }
+  }
+
+  n = refractivity.refractivity_of(reading) catch _ {
+    return if blanks.has(:height) { "_" } else { none }
   }
 
   "{n}"
 }
 
-test "a weather file gives just what it would with each row's N, and loses no sounding" (
-  rows: List<WeatherRow>,
+test "with any blanks, a weather row reads as its N would, and no sounding is lost" (
+  row: WeatherRow,
 ) {
-  var weather: List<Text> = [Text(ordinary.replace(" ", ",_ ")) + ",_", "", "", ""]
-  var converted: List<Text> = ["12,328.244 780,291.532 1480,261.676", "", "", ""]
-  for row in rows {
-    cells = Blank.all.map(column => row.cell(column)).join(",")
-    if row.converted() is some(n) {
-      weather[row.day + 1].add(" {cells}")
-      converted[row.day + 1].add(" {row.cell(:height)},{n}")
-    } else {
-      put("a.csv", with_both, [cells])
+  for pattern in 0..32 {
+    blanks = Cell.all.filter(cell => ((pattern >> Int(cell)) & 1) == 1)
+    cells = Cell.all.map(cell => if blanks.has(cell) { "_" } else { row.text_of(cell) })
+
+    // The row is alone in one sounding. In the other it's a kilometer below an N of 280.761, so its
+    // own N shows in the gradient.
+    put("a.csv", with_both, [cells.join(","), "{cells.join(",")} 1012,900,9,2,_"])
+    n = row.converted(blanks) else {
       expect read_lossy() fails :bad_file(bad) and bad.line == 2 and bad.fault is :bad_reading(_)
+      continue
     }
+
+    lossy = read_lossy()
+    expect lossy.archive["A"].size + lossy.skipped.size == 2
+
+    put("a.csv", "height_m,refractivity", ["{cells[0]},{n}", "{cells[0]},{n} 1012,280.761"])
+    expect read_lossy() == lossy
   }
-
-  put("a.csv", with_both, weather.map(sounding => sounding[..]))
-  lossy = read_lossy()
-  expect lossy.archive["A"].size + lossy.skipped.size == weather.count(day => not day.is_empty())
-
-  put("a.csv", "height_m,refractivity", converted.map(sounding => sounding[..]))
-  expect read_lossy() == lossy
 }
