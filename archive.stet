@@ -101,6 +101,19 @@ pub fn read_archive_lossy(folder: grants.Readable) -> LossyArchive fails Archive
     }
   }
 
+  // A sounding is said to have no complete level only if that's so, and then it always is.
+  claim if succeeds {
+    every read_soundings returned soundings {
+      every station, by_time in soundings.by_station {
+        every launched, levels in by_time {
+          levels.is_empty() == any bad in result.skipped {
+            bad.station == station and bad.time == launched and bad.flaw is :no_level
+          }
+        }
+      }
+    }
+  }
+
   soundings = read_soundings(folder) catch error {
     match error {
       io.Error(cause) => fail ArchiveError.unreadable(cause)

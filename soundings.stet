@@ -148,6 +148,10 @@ type Row { station: Str, time: Moment, level: Level? }
 
 // Names the first column whose cell is wrong.
 fn read_row(header: Header, cells: [Text]) -> Row fails Fault {
+  claim if succeeds { has_only_blanks_and_good_values(header, cells) }
+  claim if succeeds { (result.level is not none) == is_complete(header, cells) }
+  claim if succeeds and result.level is some(level) { is_level_of(level, header, cells) }
+
   // A stray comma, as in 320,5, would cut a number short or move it to another column.
   if cells.size != header.width { fail Fault.not_csv(:wrong_cell_count) }
 
@@ -273,6 +277,63 @@ spec fn has_read_every_row(text: Str) -> Bool {
     and last csv.Reader.next returned false
     and after csv.reader returned _ { csv.Reader.next.calls.size == read_row.calls.size + 2 }
     and read_row never failed _
+}
+
+spec fn has_only_blanks_and_good_values(header: Header, cells: [Text]) -> Bool {
+  height = cell(header, cells, :height_m)
+  refractivity = cell(header, cells, :refractivity)
+  pressure = cell(header, cells, :pressure_hpa)
+  temperature = cell(header, cells, :temperature_c)
+  dew_point = cell(header, cells, :dewpoint_c)
+  humidity = cell(header, cells, :humidity_pct)
+  if not height.is_empty() and read_height(height) is none { return false }
+  if header.place_of(:refractivity) is not none {
+    return refractivity.is_empty() or read_refractivity(refractivity) is not none
+  }
+
+  (pressure.is_empty() or read_pressure(pressure) is not none)
+    and (temperature.is_empty() or read_temperature(temperature) is not none)
+    and (dew_point.is_empty() or read_dew_point(dew_point) is not none)
+    and (humidity.is_empty() or read_humidity(humidity) is not none)
+}
+
+spec fn is_complete(header: Header, cells: [Text]) -> Bool {
+  is_filled(header, cells, :height_m)
+    and if header.place_of(:refractivity) is not none {
+      is_filled(header, cells, :refractivity)
+    } else {
+      is_filled(header, cells, :pressure_hpa)
+        and is_filled(header, cells, :temperature_c)
+        and (is_filled(header, cells, :dewpoint_c) or is_filled(header, cells, :humidity_pct))
+    }
+}
+
+spec fn is_filled(header: Header, cells: [Text], column: Column) -> Bool {
+  not cell(header, cells, column).is_empty()
+}
+
+// The level has the row's height, and its refractivity or else what a caller gets for its reading.
+spec fn is_level_of(level: Level, header: Header, cells: [Text]) -> Bool {
+  if read_height(cell(header, cells, :height_m)) != level.height { return false }
+  if header.place_of(:refractivity) is not none {
+    return read_refractivity(cell(header, cells, :refractivity)) == level.refractivity
+  }
+
+  reading_in(header, cells) is some(reading)
+    and refractivity_of(reading) returns n
+    and n == level.refractivity
+}
+
+spec fn reading_in(header: Header, cells: [Text]) -> Reading? {
+  pressure_hpa = try read_pressure(cell(header, cells, :pressure_hpa))
+  temperature_c = try read_temperature(cell(header, cells, :temperature_c))
+  moisture: Moisture = if is_filled(header, cells, :dewpoint_c) {
+    :dewpoint_c(try read_dew_point(cell(header, cells, :dewpoint_c)))
+  } else {
+    :humidity_pct(try read_humidity(cell(header, cells, :humidity_pct)))
+  }
+
+  Reading { pressure_hpa, temperature_c, moisture }
 }
 
 spec fn Soundings.has_sounding(self, station: Str, launched: Moment) -> Bool {
