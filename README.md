@@ -31,6 +31,7 @@ It prints lines like this one:
 | `report.percentiles()` | The k that's reached in 99.9%, 99%, 90%, 50% and 10% of the non-ducting profiles, or none if there aren't any. |
 | `report.k_exceeded(99.5)` | The same, for any share. |
 | `gradient_of(levels)`, `bending_of(gradient)` | The two steps, for data that isn't in an archive. |
+| `refractivity_of(reading)` | The N of one reading of pressure, temperature, and dew point or humidity. |
 
 A percentile is always a k that was observed. So with fewer than 1,000 profiles, the one at 99.9% is just the lowest.
 
@@ -44,7 +45,7 @@ Every .csv file in the folder and below it is read, apart from those with hidden
 
 A file, or a link to one, whose name ends in `.csv.gz`, `.csv.bz2`, `.csv.xz`, `.csv.zst` or `.csv.zip`, in any case, fails either read too. Replace it with the unpacked file. Hidden names and all other endings, such as `.tar.gz`, are passed over.
 
-Each row is one level, and the rows with the same station and time are one sounding, in any order and in any files. Other columns are ignored.
+Each complete row is one level, and the rows with the same station and time are one sounding, in any order and in any files. Other columns are ignored.
 
 ```csv
 station,time,height_m,refractivity
@@ -53,19 +54,78 @@ HARBOR,2025-01-10T00:00:00Z,760,290.1
 HARBOR,2025-01-10T00:00:00Z,1450,263.0
 ```
 
-Heights are from -500 to 60,000 m and refractivities from 0 to 600 N-units, so a blank or a mark such as -9999 is refused. A mark that's in range isn't, so leave out a level that has no value. Numbers are read to the nearest thousandth.
+Heights are from -500 to 60,000 m and refractivities from 0 to 600 N-units, so a mark such as -9999 is refused. A mark that's in range isn't, so leave the cell blank where there's no value. Numbers are read to the nearest thousandth.
 
-The last line needn't end with a line break, so **a file that's cut off inside its last number can't be detected.** If 360 is cut to 36, it's read as 36, and that sounding may be called ducting.
+The last line needn't end with a line break, so **a file that's cut off inside its last number can't be detected.** If 360 is cut to 36, it's read as 36, and that sounding may be called ducting. If the whole number is cut off, it's read as a blank.
 
+The levels are held in memory during a read, and so is the text of one file. An archive of 770 MB, with 438,000 soundings, took 2.4 s and 540 MB. One weather file of 815 MB, with 17 million rows, took 5 s and 1.2 GB.
+
+### Weather files
+A file with no `refractivity` column may have these instead. It needs the first two, and one or both of the others.
+
+| Column | From | To |
+|-|-|-|
+| `pressure_hpa` | 0.1 | 1100 |
+| `temperature_c` | -120 | 60 |
+| `dewpoint_c` | -150 | 60 |
+| `humidity_pct` | 0 | 110 |
+
+A file that has a `refractivity` column uses only that, and ignores these. Both kinds of file may share an archive, and a sounding.
+
+```csv
+station,time,height_m,pressure_hpa,temperature_c,dewpoint_c
+HILLS,2025-01-01T00:00:00Z,790,925,,
+HILLS,2025-01-01T00:00:00Z,1611,838,20,2
+HILLS,2025-01-01T00:00:00Z,,800,17,0
+HILLS,2025-01-01T00:00:00Z,2300,773,14,-1
+HILLS,2025-01-01T00:00:00Z,3140,700,7,-5
+HILLS,2025-01-01T00:00:00Z,20700,50,-60,
+HILLS,2025-01-02T00:00:00Z,1611,840,18,
+```
+
+Save that as tmp/weather/hills.csv, and `tmp/demo tmp/weather` prints:
+
+```text
+skipped: the sounding from HILLS at 2025-01-02T00:00:00.000Z has no gradient: it has no complete level
+HILLS
+  Dec-Feb: 1 used, 0 left out as ducting; k at 99.9% 1.194, 99% 1.194, 90% 1.194, 50% 1.194, 10% 1.194
+    bulge over 40 km: 26.3 m at 50%, 26.3 m at 99.9%
+  Mar-May: 0 used, 0 left out as ducting; no k
+  Jun-Aug: 0 used, 0 left out as ducting; no k
+  Sep-Nov: 0 used, 0 left out as ducting; no k
+```
+
+The formula is that of Recommendation ITU-R P.453, always over water. P is the pressure, t the temperature, and T = t + 273.15.
+
+    s(x) = (1 + 0.0001 (7.2 + P (0.032 + 0.0000059 x²))) × 6.1121 × exp((18.678 - x / 234.5) x / (x + 257.14))
+    e = s(dew point), or else s(t) × humidity / 100
+    N = 77.6 P / T - 5.6 e / T + 375000 e / T²
+
+A row that has both uses the dew point. N is rounded to the nearest thousandth, and is then a level like any other. A dew point more than 1 °C above its row's temperature fails both reads, and so does a complete row whose N is outside 0 to 600.
+
+`refractivity_of` gives the same N for one reading, and fails with a `BadReading` in those two cases:
+
+```stet
+reading = refractivity.Reading { pressure_hpa: 1013.25, temperature_c: 15, moisture: :humidity_pct(50) }
+expect refractivity.refractivity_of(reading) == 311.370
+```
+
+For a dew point, write `:dewpoint_c(10)`. The table's limits are those of the types `Pressure`, `Temperature`, `DewPoint` and `Humidity`, so a value outside them panics. Check one that comes from outside with `Pressure.of(x)` and the like, which give none.
+
+### Blanks
+In either kind of file, a cell that's empty or only spaces is a missing value. A row gives no level if it lacks its height, or anything that its N needs. **A row with no height is passed over, and not placed by its pressure.** Such rows play no part in conflicts, gaps, or where a sounding starts, but their sounding still exists.
+
+A blank station or time fails both reads. So does anything but a blank or a number within its limits in a column that the file uses, even in a row that would give no level.
+
+### Soundings with no gradient
 A sounding is measured from its own lowest level. It has no gradient if:
-- It doesn't reach a kilometer above that level.
+- It has no complete level.
+- It doesn't reach a kilometer above its lowest level.
 - It has two refractivities at that level, or at a nearest one to the top of the kilometer.
 - The top of the kilometer falls between two levels that are more than 2,000 m apart. A level exactly at the top leaves no gap, and gaps elsewhere don't matter.
-- It starts more than 100 m above or below its station's ground. That's the median of the lowest heights of all the station's soundings in the archive, usable or not. With an even number, it's the lower of the middle two.
+- It starts more than 100 m above or below its station's ground. That's the median of the lowest heights of all the station's soundings in the archive that have a level, usable or not. With an even number, it's the lower of the middle two.
 
-The last rule can't help a station whose soundings mostly start too high: those count, and the good ones are refused. And a station that has moved far up or down needs a second name. `gradient_of` knows of no station, so it applies only the other three.
-
-The levels are held in memory during a read. An archive of 770 MB, with 438,000 soundings, took 2.4 s and 540 MB.
+The last rule can't help a station whose soundings mostly start too high: those count, and the good ones are refused. And a station that has moved far up or down needs a second name. `gradient_of` knows of no station, so it applies only the three rules before that one, and calls an empty list too shallow.
 
 ## Testing a planning tool
 A test that says `with refractivity` gets a fake archive of three stations, which refractivity.fakes describes.
@@ -84,10 +144,15 @@ test "summer on the coast has ducts" with refractivity {
 `fake_disk("soundings")` has the archive in a folder that your tool names, `fake_archive()` gives the profiles with no disk, and `fake_csv(station, profiles)` makes a file for a station of your own.
 
 ## What's proved
+From a row's cells to a level:
+- A row that's accepted has only blanks and good numbers in its columns for height and N. It gives a level exactly when its height and all that its N needs aren't blank.
+- That level has the row's own height and refractivity. In a weather file, that's what `refractivity_of` gives for the row's pressure, temperature and dew point, or its humidity if the dew point is blank.
+- `refractivity_of` refuses a reading exactly when its dew point is more than 1 °C above its temperature, or the N that was worked out is outside 0 to 600. Working it out is only tested.
+
 From a file's rows to an archive:
-- A read that succeeds has gone through every row of every file that it found, and none was bad. A sounding has just the levels of the rows with its station and time.
-- In a lossy read, each sounding that was read becomes exactly one profile, with its own time and the gradient of its own levels, or else exactly one skipped entry, with the reason. Nothing else is reported. Stations are in order of name, and profiles in order of time.
-- A station's ground is the lower median of all its soundings' lowest heights. No profile comes from a sounding that starts more than 100 m from it, and any other is skipped only if its own levels are refused.
+- A read that succeeds has gone through every row of every file that it found, and none was bad. There's a sounding for the station and time of every row, even one that gave no level, and there are no others. It has just the levels of those rows.
+- In a lossy read, each sounding that was read becomes exactly one profile, with its own time and the gradient of its own levels, or else exactly one skipped entry, with the reason. Nothing else is reported. The reason is that it has no complete level exactly when that's so. Stations are in order of name, and profiles in order of time.
+- A station's ground is the lower median of the lowest heights of its soundings that have a level. No profile comes from a sounding that starts more than 100 m from it, and any other is skipped only if it has no levels or they're refused.
 - Once the files are read, a lossy read fails only if they had no soundings. `read_archive` gives the same archive if nothing was skipped, and otherwise fails with the first sounding that was.
 
 From a sounding to a k:
@@ -100,13 +165,14 @@ From profiles to a report:
 - A report has the k of each of the season's non-ducting profiles and no others, and counts exactly its ducting ones. The four seasons' counts add up to the number of profiles.
 - A percentile is the highest of those k-factors that the given share of them reach, and there is one unless there are no k-factors.
 
-The proofs start from the list of files that was found, and from the station, time and level that each row was read as. They end at a report's numbers, and rely on Stet's libraries, as for the month that a time is in.
+The proofs start from the list of files that was found, from the station and time that each row was read as, and from the text and number that each of its other cells was read as. They end at a report's numbers, and rely on Stet's libraries, as for the month that a time is in.
 
 ## What's checked or only tested
 The compiler checks that the package reaches files only by listing and reading through the handle that it's given. That handle checks on every call that a name or a link stays inside the folder, which is tested on a real disk too.
 
 These are only tested:
 - **Finding the files,** with hidden names, links, hard-linked copies, and a disk that fails. That includes refusing compressed files and links to folders. Generated names and layouts of links are compared with a plain model.
-- **Reading a row:** splitting the CSV text, finding its columns, and each cell's form, limits and rounding. So it's only tested that a good file is accepted, and that a bad one's line and column are named.
+- **Reading a row:** splitting the CSV text, finding its columns, and each cell's form, limits and rounding. So it's only tested that a good file is accepted, that a cell of spaces is blank, that a dew point is checked in a row that gives no level, and that a bad file's line and column are named.
+- **The formula for N,** which is worked out in floats. Generated readings are compared with a plain version of it. A generated weather row, with every pattern of blanks, is also compared with a file that has its N.
 - **The season of a time outside the years 0 to 9999,** which no archive can hold.
 - **The printed text and the fake archive.**

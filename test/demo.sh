@@ -7,6 +7,13 @@ stet build demo/main.stet -o "$work/demo"
 
 "$work/demo" demo/soundings | diff - demo/expected.txt
 
+# README.md's weather file prints what README.md says.
+mkdir "$work/weather"
+sed -n '/^station,time,height_m,pressure_hpa/,/^```$/p' README.md | sed '$d' >"$work/weather/hills.csv"
+sed -n '/^```text$/,/^```$/p' README.md | sed '1d;$d' >"$work/shown"
+test -s "$work/shown"
+"$work/demo" "$work/weather" | diff - "$work/shown"
+
 expect_refusal() {
   status=0
   "$work/demo" "$work/granted" >"$work/out" 2>"$work/errors" || status=$?
@@ -93,3 +100,22 @@ awk -F, -v store="$work/filed" '
   { print >file }
 ' "$work/large/long.csv"
 "$work/demo" "$work/filed" | diff - "$work/out"
+
+# Fifty years of weather, with blanks. The humidity sensor fails on the first of each month.
+mkdir "$work/large-weather"
+awk 'BEGIN {
+  print "station,time,height_m,pressure_hpa,temperature_c,dewpoint_c"
+  for (year = 1975; year < 2025; year++) for (month = 1; month <= 12; month++)
+    for (day = 1; day <= 28; day++) for (hour = 0; hour <= 12; hour += 12) {
+      launch = sprintf("LONG,%d-%02d-%02dT%02d:00:00Z", year, month, day, hour)
+      print launch ",-90,1025,,"
+      print launch ",12,1013,15," (day == 1 ? "" : 10)
+      for (level = 0; level < 28; level++)
+        printf "%s,%d,%d,%d,%s\n", launch, 1012 + level * 500, 900 - level * 28, 9 - level * 3,
+          (day == 1 || level > 20 ? "" : 2 - level * 4)
+    }
+}' >"$work/large-weather/long.csv"
+"$work/demo" "$work/large-weather" >"$work/out"
+report="8100 used, 0 left out as ducting; k at 99.9% 1.433, 99% 1.433, 90% 1.433, 50% 1.433, 10% 1.433"
+test "$(grep -cF "$report" "$work/out")" = 4
+test "$(grep -c "it has no complete level" "$work/out")" = 1200

@@ -46,6 +46,14 @@ fn expect_both_reads_to_fail(message: Str) {
 
 const ordinary = "12,1013,15,10 780,925,10,4 1480,850,6,-2"
 
+test "a caller gets the N of one reading, and can check a value's limits first" {
+  reading = Reading { pressure_hpa: 1013.25, temperature_c: 15, moisture: :humidity_pct(50) }
+  expect refractivity.refractivity_of(reading) == 311.370
+
+  mark: refractivity.Hectopascals = -9999
+  expect Pressure.of(mark) is none
+}
+
 test "a weather file gives a k or a duct" {
   put("a.csv", with_dew_point, [ordinary])
   expect outline() == ["-46.607, k = 1.422"]
