@@ -11,4 +11,14 @@ import io
 import time
 import unicode
 
-part bending, gradient, seasons, percentiles, weather, soundings, ground, measure, folders, archive
+part bending
+part gradient
+part seasons
+part percentiles
+part weather
+part renames
+part soundings
+part ground
+part measure
+part folders
+part archive
