@@ -2,8 +2,8 @@
 
 part of refractivity
 
-// Each station's profiles, by its name. Stations are in order of name, and profiles in order of
-// time.
+// Each station's profiles, by its current name. Stations are in order of name, and profiles in
+// order of time.
 pub type Archive = Map<Text, List<Profile>>
 
 pub data BadSounding { station: Text, time: Moment, flaw: Flaw }
@@ -15,6 +15,7 @@ BadSounding is Shown {
 }
 
 pub type ArchiveError =
+  | bad_rename(BadRename)
   | unreadable(io.Error)
   | bad_entry(BadEntry)
   | bad_file(BadFile)
@@ -24,6 +25,7 @@ pub type ArchiveError =
 ArchiveError is Shown {
   fn text(self) -> Text {
     match self {
+      :bad_rename(bad) => "can't use the list of old names: {bad}"
       :unreadable(error) => "can't read the archive: {error}"
       :bad_entry(bad) => "{bad}"
       :bad_file(bad) => "{bad}"
@@ -35,7 +37,11 @@ ArchiveError is Shown {
 
 // Reads every .csv file in the folder and below it, apart from those with hidden names. It fails if
 // any file or sounding can't be used, since percentiles of the rest could be too hopeful.
-pub fn read_archive(folder: grants.Readable) -> Archive fails ArchiveError uses files.read {
+//
+// Each of `renames` is an old name and that station's current name, as in ("KJAX", "72206"). A row
+// with the old name is read as if it had the current one.
+pub fn read_archive(folder: grants.Readable, renames: [(Text, Text)] = []) -> Archive
+    fails ArchiveError uses files.read {
   claim never uses files except [read_archive_lossy]
   claim read_archive_lossy.calls.size == 1
   claim every read_archive_lossy failed error { fails same and same == error }
@@ -56,7 +62,7 @@ pub fn read_archive(folder: grants.Readable) -> Archive fails ArchiveError uses 
     }
   }
 
-  LossyArchive { archive, skipped } = read_archive_lossy(folder)
+  LossyArchive { archive, skipped } = read_archive_lossy(folder, renames)
   if skipped.first() is some(bad) { fail ArchiveError.bad_sounding(bad) }
   archive
 }
@@ -67,8 +73,8 @@ pub data LossyArchive { archive: Archive, skipped: List<BadSounding> }
 // Like `read_archive`, but goes on without the soundings that have no gradient, such as those whose
 // balloon burst early. A bad file or entry still fails it, since there's no telling which soundings
 // it spoils.
-pub fn read_archive_lossy(folder: grants.Readable) -> LossyArchive fails ArchiveError
-    uses files.read {
+pub fn read_archive_lossy(folder: grants.Readable, renames: [(Text, Text)] = []) -> LossyArchive
+    fails ArchiveError uses files.read {
   claim never uses files except [
     grants.Readable.walk,
     grants.Readable.list,
@@ -76,7 +82,12 @@ pub fn read_archive_lossy(folder: grants.Readable) -> LossyArchive fails Archive
     grants.Readable.read_bytes_at,
   ]
 
-  claim read_soundings.calls.size == 1
+  claim if check_renames(renames) fails bad {
+    fails :bad_rename(same) and same == bad and read_soundings never called
+  } else {
+    read_soundings.calls.size == 1
+  }
+
   claim if read_soundings failed _ { fails :unreadable(_) | :bad_entry(_) | :bad_file(_) }
   claim every read_soundings returned soundings {
     if soundings.by_station.is_empty() {
@@ -114,7 +125,8 @@ pub fn read_archive_lossy(folder: grants.Readable) -> LossyArchive fails Archive
     }
   }
 
-  soundings = read_soundings(folder) catch error {
+  checked = check_renames(renames) catch bad { fail ArchiveError.bad_rename(bad) }
+  soundings = read_soundings(folder, checked) catch error {
     match error {
       io.Error(cause) => fail ArchiveError.unreadable(cause)
       BadEntry(bad) => fail ArchiveError.bad_entry(bad)
@@ -127,8 +139,8 @@ pub fn read_archive_lossy(folder: grants.Readable) -> LossyArchive fails Archive
   soundings.measure()
 }
 
-fn read_soundings(folder: grants.Readable) -> Soundings {
-  claim if succeeds { gathers_the_rows_read(result, Soundings {}) }
+fn read_soundings(folder: grants.Readable, renames: Renames) -> Soundings {
+  claim if succeeds { gathers_the_rows_read(result, Soundings {}, renames) }
   claim if succeeds {
     any find_csv_files returned files {
       every file in files { was_added(file) }
@@ -140,7 +152,7 @@ fn read_soundings(folder: grants.Readable) -> Soundings {
   for at, file in files {
     invariant every done in files[..at] { was_added(done) }
 
-    soundings.add_file(file, folder.read_text(file))
+    soundings.add_file(file, folder.read_text(file), renames)
   }
 
   soundings

@@ -49,7 +49,8 @@ fn describe_lack(columns: [Column]) -> Text {
 }
 
 // Rows with the same station and time are one sounding, whichever files they're in. So files that
-// overlap don't make a sounding count twice.
+// overlap don't make a sounding count twice. A row goes under its station's current name, so that
+// holds even if the files call the station by different names, and it has just one ground.
 type Soundings { by_station: Map<Text, Launches> = Map() }
   // There's no station without a sounding, so each one comes from a row.
   claim every _, by_time in @by_station { not by_time.is_empty() }
@@ -58,17 +59,17 @@ type Soundings { by_station: Map<Text, Launches> = Map() }
 // too, with no levels.
 type Launches = Map<Moment, List<Level>>
 
-fn Soundings.add_file(edit self, file: Str, text: Str) fails BadFile {
-  claim gathers_the_rows_read(self, old self)
+fn Soundings.add_file(edit self, file: Str, text: Str, renames: Renames) fails BadFile {
+  claim gathers_the_rows_read(self, old self, renames)
   claim if succeeds { has_read_every_row(text) }
 
-  @add_rows(file, text) catch csv.ParseError(error) {
+  @add_rows(file, text, renames) catch csv.ParseError(error) {
     fail BadFile { file, line: error.line, fault: :not_csv(error.kind) }
   }
 }
 
-fn Soundings.add_rows(edit self, file: Str, text: Str) {
-  claim gathers_the_rows_read(self, old self)
+fn Soundings.add_rows(edit self, file: Str, text: Str, renames: Renames) {
+  claim gathers_the_rows_read(self, old self, renames)
   claim if succeeds { has_read_every_row(text) }
 
   // A `named_reader` would refuse a repeated name, even among the columns that aren't used.
@@ -79,22 +80,23 @@ fn Soundings.add_rows(edit self, file: Str, text: Str) {
     invariant after csv.reader returned _ { csv.Reader.next.calls.size == read_row.calls.size + 1 }
 
     row = read_row(header, rows.row) catch fault { fail BadFile { file, line: rows.line, fault } }
-    @add(row)
+    @add(row, renames)
   }
 }
 
-fn Soundings.add(edit self, row: Row) {
+fn Soundings.add(edit self, row: Row, renames: Renames) {
   claim every station: Text, launched: Moment, level: Level {
     @has(station, launched, level)
-      == ((old self).has(station, launched, level) or row.says(station, launched, level))
+      == ((old self).has(station, launched, level) or row.says(station, launched, level, renames))
   }
 
   claim every station: Text, launched: Moment {
     @has_sounding(station, launched)
-      == ((old self).has_sounding(station, launched) or row.is_from(station, launched))
+      == ((old self).has_sounding(station, launched) or row.is_from(station, launched, renames))
   }
 
-  edit levels = @by_station.get_or_insert(row.station, Map()).get_or_insert(row.time, [])
+  current = renames.current_name(row.station)
+  edit levels = @by_station.get_or_insert(current, Map()).get_or_insert(row.time, [])
   if row.level is some(level) { levels.push(level) }
 }
 
@@ -256,17 +258,17 @@ const exponent_marks = ascii_set("eE")
 
 // The soundings and their levels are those that were there before, and those of the rows that have
 // been read since. A row makes a sounding whether or not it has a level.
-spec fn gathers_the_rows_read(now: Soundings, earlier: Soundings) -> Bool {
+spec fn gathers_the_rows_read(now: Soundings, earlier: Soundings, renames: Renames) -> Bool {
   has_their_soundings = every station: Text, launched: Moment {
     now.has_sounding(station, launched)
       == (earlier.has_sounding(station, launched)
-        or any read_row returned row { row.is_from(station, launched) })
+        or any read_row returned row { row.is_from(station, launched, renames) })
   }
 
   has_their_soundings and every station: Text, launched: Moment, level: Level {
     now.has(station, launched, level)
       == (earlier.has(station, launched, level)
-        or any read_row returned row { row.says(station, launched, level) })
+        or any read_row returned row { row.says(station, launched, level, renames) })
   }
 }
 
@@ -346,10 +348,10 @@ spec fn Soundings.has(self, station: Str, launched: Moment, level: Level) -> Boo
     and levels.has(level)
 }
 
-spec fn Row.is_from(self, station: Str, launched: Moment) -> Bool {
-  @station == station and @time == launched
+spec fn Row.is_from(self, station: Str, launched: Moment, renames: Renames) -> Bool {
+  renames.current_name(@station) == station and @time == launched
 }
 
-spec fn Row.says(self, station: Str, launched: Moment, level: Level) -> Bool {
-  @is_from(station, launched) and @level == level
+spec fn Row.says(self, station: Str, launched: Moment, level: Level, renames: Renames) -> Bool {
+  @is_from(station, launched, renames) and @level == level
 }

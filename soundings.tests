@@ -2,7 +2,7 @@ const header = "station,time,height_m,refractivity\n"
 
 fn soundings_in(text: Str) -> Soundings {
   var soundings = Soundings {}
-  soundings.add_file("a.csv", text)
+  soundings.add_file("a.csv", text, Renames {})
   soundings
 }
 
