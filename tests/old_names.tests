@@ -1,7 +1,7 @@
 // These see only what a caller would.
 
 import grants
-import refractivity { Archive, ArchiveError, LossyArchive }
+import refractivity { Archive, ArchiveError, BadSounding, LossyArchive }
 import system { FakeDisk }
 
 with Fs, Disk, FileInfo, FileControl = FakeDisk.new()
@@ -180,4 +180,76 @@ test "a station has one ground, from the soundings of all its names" {
     "72206 2024-01-01: it starts at 9000 m, but its station's ground is at 10 m",
     "72206 2024-01-02: it starts at 9000 m, but its station's ground is at 10 m",
   ]
+}
+
+// There are few of each, so that names often share a sounding or disagree about the ground.
+type Few = Int where 0 <= it <= 2
+type Name = Int where 0 <= it <= 4
+
+// The starts are 0, 90 and 180 m. A sounding with no fall is cut short.
+data Sample { name: Name, day: Few, start: Few, fall: Few? }
+
+fn put_samples(folder: Str, samples: [Sample]) {
+  var text = "station,time,height_m,refractivity\n"
+  for Sample { name, day, start, fall } in samples {
+    launch = "S{name},2025-01-0{day + 1}T00:00:00Z"
+    text.add("{launch},{start * 90},320\n")
+    if fall is some(steps) {
+      text.add("{launch},{start * 90 + 1000},{320 - steps * 80}\n")
+    }
+  }
+
+  Fs.write_file("{folder}/all.csv", text)
+}
+
+// A list that's accepted: each name that's chosen as current is left off the old ones.
+fn pairs_from(choices: [(Name, Name)]) -> Map<Name, Name> {
+  Map.of_pairs(choices.filter(pair => not choices.any(other => other.1 == pair.0)))
+}
+
+test "a list gives what editing the files would, and leaves other stations alone" (
+  first: Sample,
+  rest: List<Sample>,
+  choices: (Name, Name, Name, Name),
+) {
+  current_of = pairs_from([(choices.0, choices.1), (choices.2, choices.3)])
+  renames = current_of.map((old_name, current) => ("S{old_name}", "S{current}"))
+  samples = [first].list() + rest
+  put_samples("published", samples)
+  put_samples("edited", samples.map(s => Sample { ..s, name: current_of.get(s.name) else s.name }))
+
+  joined = refractivity.read_archive_lossy(grants.readable("published"), renames)
+  edited = refractivity.read_archive_lossy(grants.readable("edited"))
+  expect joined == edited and joined.archive.keys() == edited.archive.keys()
+  for (old_name, _) in renames {
+    expect not joined.archive.has(old_name) and joined.skipped.all(bad => bad.station != old_name)
+  }
+
+  apart = refractivity.read_archive_lossy(grants.readable("published"))
+  for name in 0..=4 {
+    station = "S{name}"
+    if renames.any(pair => pair.0 == station or pair.1 == station) { continue }
+    expect joined.archive.get(station) == apart.archive.get(station)
+    expect joined.skipped.filter(bad => bad.station == station)
+      == apart.skipped.filter(bad => bad.station == station)
+  }
+}
+
+test "names that share a ground and no time have their profiles and skipped soundings added" (
+  launches: List<(Bool, Few?)>,
+) {
+  put_jacksonville()
+  for day, (is_old, fall) in launches {
+    station = if is_old { "KJAX" } else { "72206" }
+    date = "{Moment.epoch() + 24h * day}"
+    put_levels(station, date.first_bytes(10), [(10, 320)])
+    if fall is some(steps) { put(station, date.first_bytes(10), steps * -80) }
+  }
+
+  apart = read_lossy([])
+  joined = read_lossy(jacksonville)
+  expect joined.archive["72206"]
+    == (apart.archive["KJAX"] + apart.archive["72206"]).sorted_by(profile => profile.time)
+  expect joined.skipped
+    == apart.skipped.sorted_by(bad => bad.time).map(bad => BadSounding { ..bad, station: "72206" })
 }
