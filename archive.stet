@@ -44,6 +44,7 @@ pub fn read_archive(folder: grants.Readable, renames: [(Text, Text)] = []) -> Ar
     fails ArchiveError uses files.read {
   claim never uses files except [read_archive_lossy]
   claim read_archive_lossy.calls.size == 1
+  claim before read_archive_lossy(_, given) { given == renames }
   claim every read_archive_lossy failed error { fails same and same == error }
   claim every read_archive_lossy returned lossy {
     if lossy.skipped.first() is some(first) {
@@ -88,6 +89,7 @@ pub fn read_archive_lossy(folder: grants.Readable, renames: [(Text, Text)] = [])
     read_soundings.calls.size == 1
   }
 
+  claim before read_soundings(_, used) { has_just_these(used.by_old_name, renames) }
   claim if read_soundings failed _ { fails :unreadable(_) | :bad_entry(_) | :bad_file(_) }
   claim every read_soundings returned soundings {
     if soundings.by_station.is_empty() {
@@ -99,6 +101,12 @@ pub fn read_archive_lossy(folder: grants.Readable, renames: [(Text, Text)] = [])
         and is_in_order_without_repeats(result)
         and counts_add_up(result, soundings)
     }
+  }
+
+  // An old name is never reported.
+  claim if succeeds {
+    (every station, _ in result.archive { not is_old(station, renames) })
+      and every bad in result.skipped { not is_old(bad.station, renames) }
   }
 
   // No k and no duct comes from air that a link wouldn't pass through.
@@ -141,6 +149,7 @@ pub fn read_archive_lossy(folder: grants.Readable, renames: [(Text, Text)] = [])
 
 fn read_soundings(folder: grants.Readable, renames: Renames) -> Soundings {
   claim if succeeds { gathers_the_rows_read(result, Soundings {}, renames) }
+  claim if succeeds { result.has_no_old_name(renames) }
   claim if succeeds {
     any find_csv_files returned files {
       every file in files { was_added(file) }

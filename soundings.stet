@@ -61,6 +61,7 @@ type Launches = Map<Moment, List<Level>>
 
 fn Soundings.add_file(edit self, file: Str, text: Str, renames: Renames) fails BadFile {
   claim gathers_the_rows_read(self, old self, renames)
+  claim if (old self).has_no_old_name(renames) { @has_no_old_name(renames) }
   claim if succeeds { has_read_every_row(text) }
 
   @add_rows(file, text, renames) catch csv.ParseError(error) {
@@ -70,6 +71,7 @@ fn Soundings.add_file(edit self, file: Str, text: Str, renames: Renames) fails B
 
 fn Soundings.add_rows(edit self, file: Str, text: Str, renames: Renames) {
   claim gathers_the_rows_read(self, old self, renames)
+  claim if (old self).has_no_old_name(renames) { @has_no_old_name(renames) }
   claim if succeeds { has_read_every_row(text) }
 
   // A `named_reader` would refuse a repeated name, even among the columns that aren't used.
@@ -94,6 +96,8 @@ fn Soundings.add(edit self, row: Row, renames: Renames) {
     @has_sounding(station, launched)
       == ((old self).has_sounding(station, launched) or row.is_from(station, launched, renames))
   }
+
+  claim if (old self).has_no_old_name(renames) { @has_no_old_name(renames) }
 
   current = renames.current_name(row.station)
   edit levels = @by_station.get_or_insert(current, Map()).get_or_insert(row.time, [])
@@ -336,6 +340,10 @@ spec fn reading_in(header: Header, cells: [Text]) -> Reading? {
   }
 
   Reading { pressure_hpa, temperature_c, moisture }
+}
+
+spec fn Soundings.has_no_old_name(self, renames: Renames) -> Bool {
+  every station, _ in @by_station { not renames.by_old_name.has(station) }
 }
 
 spec fn Soundings.has_sounding(self, station: Str, launched: Moment) -> Bool {
