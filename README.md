@@ -26,6 +26,7 @@ It prints lines like this one:
 |-|-|
 | `read_archive(folder)` | Each station's profiles. It fails, and says where, if any file, link or sounding can't be used. |
 | `read_archive_lossy(folder)` | The same, but it skips and lists the soundings that have no gradient. |
+| `read_archive(folder, renames)`, `read_archive_lossy(folder, renames)` | The same, with each station's [old names](#old-names) reported under its current one. |
 | `profile.bending()` | `:k(k)` or `:ducting`. A k is an exact decimal, and `F64(k)` makes it a float. |
 | `summarize(profiles, season)` | A report with the season's `k_factors` and its `ducting_count`. |
 | `report.percentiles()` | The k that's reached in 99.9%, 99%, 90%, 50% and 10% of the non-ducting profiles, or none if there aren't any. |
@@ -125,7 +126,31 @@ A sounding is measured from its own lowest level. It has no gradient if:
 - The top of the kilometer falls between two levels that are more than 2,000 m apart. A level exactly at the top leaves no gap, and gaps elsewhere don't matter.
 - It starts more than 100 m above or below its station's ground. That's the median of the lowest heights of all the station's soundings in the archive that have a level, usable or not. With an even number, it's the lower of the middle two.
 
-The last rule can't help a station whose soundings mostly start too high: those count, and the good ones are refused. And a station that has moved far up or down needs a second name. `gradient_of` knows of no station, so it applies only the three rules before that one, and calls an empty list too shallow.
+The last rule can't help a station whose soundings mostly start too high: those count, and the good ones are refused. And a station that has moved far up or down needs a second name, which isn't paired with its first in a list of old names. `gradient_of` knows of no station, so it applies only the three rules before that one, and calls an empty list too shallow.
+
+### Old names
+If a station has been renamed, give either read a list of pairs. Each is an old name, and then that station's current name.
+
+```stet
+import grants
+import radio/refractivity
+
+const renames: List<(Text, Text)> = [("KJAX", "72206"), ("JAX", "72206")]
+
+fn main() {
+  for station, profiles in refractivity.read_archive(grants.readable("soundings"), renames) {
+    Console.print("{station} {refractivity.summarize(profiles, :dec_to_feb)}")
+  }
+}
+```
+
+A row with an old name is read as if it had the current one. So 72206 gets the profiles of all three names, in order of time, and their soundings with no gradient are reported under 72206 too. A season's counts are those of the names added together, except in two cases:
+- **A sounding that's under two of the names counts once.** If they disagree about it, that's a conflict, as it is between two files.
+- **The station has one ground,** from the soundings of all its names. So if it moved more than 100 m up or down when it was renamed, the soundings from one site have no gradient.
+
+Case matters in a name, and spaces around it don't. A current name needn't be in any file. A pair whose old name is in no file does nothing, and one that's repeated counts once.
+
+Either read fails with `:bad_rename`, before it looks in the folder, if a name is blank, an old name has two different current names, or a name is both an old one and a current one. So for a station that was renamed twice, pair each old name with the latest.
 
 ## Testing a planning tool
 A test that says `with refractivity` gets a fake archive of three stations, which refractivity.fakes describes.
@@ -149,7 +174,12 @@ From a row's cells to a level:
 - That level has the row's own height and refractivity. In a weather file, that's what `refractivity_of` gives for the row's pressure, temperature and dew point, or its humidity if the dew point is blank.
 - `refractivity_of` refuses a reading exactly when its dew point is more than 1 °C above its temperature, or the N that was worked out is outside 0 to 600. Working it out is only tested.
 
-From a file's rows to an archive:
+From a list of old names to a row's station:
+- A list is refused exactly when a name is blank, an old name has two different current names, or a name is both old and current. The failure names a fault that the list has, and the folder isn't read.
+- A row goes under its station's current name. A name that the list doesn't mention keeps its own rows, and gets no others.
+- An old name is never a station in the result, or the station of a skipped sounding.
+
+From a file's rows to an archive, going by current names:
 - A read that succeeds has gone through every row of every file that it found, and none was bad. There's a sounding for the station and time of every row, even one that gave no level, and there are no others. It has just the levels of those rows.
 - In a lossy read, each sounding that was read becomes exactly one profile, with its own time and the gradient of its own levels, or else exactly one skipped entry, with the reason. Nothing else is reported. The reason is that it has no complete level exactly when that's so. Stations are in order of name, and profiles in order of time.
 - A station's ground is the lower median of the lowest heights of its soundings that have a level. No profile comes from a sounding that starts more than 100 m from it, and any other is skipped only if it has no levels or they're refused.
@@ -173,6 +203,7 @@ The compiler checks that the package reaches files only by listing and reading t
 These are only tested:
 - **Finding the files,** with hidden names, links, hard-linked copies, and a disk that fails. That includes refusing compressed files and links to folders. Generated names and layouts of links are compared with a plain model.
 - **Reading a row:** splitting the CSV text, finding its columns, and each cell's form, limits and rounding. So it's only tested that a good file is accepted, that a cell of spaces is blank, that a dew point is checked in a row that gives no level, and that a bad file's line and column are named.
+- **A read with a list of old names, next to one without.** Generated archives are compared with edited copies, and with the names' records added together. A station that the list doesn't mention is compared with its report without the list.
 - **The formula for N,** which is worked out in floats. Generated readings are compared with a plain version of it. A generated weather row, with every pattern of blanks, is also compared with a file that has its N.
 - **The season of a time outside the years 0 to 9999,** which no archive can hold.
 - **The printed text and the fake archive.**
