@@ -169,33 +169,38 @@ test "summer on the coast has ducts" with refractivity {
 `fake_disk("soundings")` has the archive in a folder that your tool names, `fake_archive()` gives the profiles with no disk, and `fake_csv(station, profiles)` makes a file for a station of your own.
 
 ## What's proved
+The proofs start once the files have been found and each cell has been read as a name, a time, a number or a blank. They end at a report's numbers. The steps before and after are [only tested](#whats-checked-or-only-tested). The proofs also rely on Stet's libraries, as for the month that a time is in.
+
 From a row's cells to a level:
-- A row that's accepted has only blanks and good numbers in its columns for height and N. It gives a level exactly when its height and all that its N needs aren't blank.
-- That level has the row's own height and refractivity. In a weather file, that's what `refractivity_of` gives for the row's pressure, temperature and dew point, or its humidity if the dew point is blank.
-- `refractivity_of` refuses a reading exactly when its dew point is more than 1 °C above its temperature, or the N that was worked out is outside 0 to 600. Working it out is only tested.
+- A row is accepted only if its cells for height and N each hold a blank or a valid number. It gives a level exactly when it has a height and all that its N needs.
+- That level has the row's own height and N. In a weather file, N is what `refractivity_of` gives for the row's pressure, temperature and dew point, or its humidity if the dew point is blank.
+- `refractivity_of` refuses a reading exactly when its dew point is more than 1 °C above its temperature, or its N comes out below 0 or above 600. The formula for N is only tested.
 
 From a list of old names to a row's station:
-- A list is refused exactly when a name is blank, an old name has two different current names, or a name is both old and current. The failure names a fault that the list has, and the folder isn't read.
+- A list is refused exactly when a name is blank, an old name has two different current names, or a name is both old and current. The failure names one of the list's faults, and the folder isn't read.
 - A row goes under its station's current name. A name that the list doesn't mention keeps its own rows, and gets no others.
 - An old name is never a station in the result, or the station of a skipped sounding.
 
-From a file's rows to an archive, going by current names:
-- A read that succeeds has gone through every row of every file that it found, and none was bad. There's a sounding for the station and time of every row, even one that gave no level, and there are no others. It has just the levels of those rows.
-- In a lossy read, each sounding that was read becomes exactly one profile, with its own time and the gradient of its own levels, or else exactly one skipped entry, with the reason. Nothing else is reported. The reason is that it has no complete level exactly when that's so. Stations are in order of name, and profiles in order of time.
-- A station's ground is the lower median of the lowest heights of its soundings that have a level. No profile comes from a sounding that starts more than 100 m from it, and any other is skipped only if it has no levels or they're refused.
-- Once the files are read, a lossy read fails only if they had no soundings. `read_archive` gives the same archive if nothing was skipped, and otherwise fails with the first sounding that was.
+From the rows to an archive, where a station includes its old names:
+- A read succeeds only if it has gone through every row of every file that it found, and none was bad.
+- There's one sounding for each station and time that's in a row, even a row that gave no level, and there are no others. A sounding has the levels of all its rows, and no others.
+- In a lossy read, each sounding becomes either one profile or one skipped entry, and nothing else is reported. A profile has its sounding's time and gradient.
+- A sounding is skipped exactly when it has no complete level, its levels are refused as below, or it starts more than 100 m from its station's ground. Its entry gives the first of those reasons that applies.
+- A station's ground is the median height at which its soundings start, or the lower of the middle two. Soundings with no level are left out of that.
+- Stations are in order of name, and profiles in order of time.
+- Once the files are read, a lossy read fails only if they had no soundings. `read_archive` gives the same archive if nothing was skipped, and otherwise fails with the first skipped sounding.
 
 From a sounding to a k:
-- The gradient of a list of levels is the exact change over its lowest kilometer, interpolated and rounded up to three places. The order of the levels doesn't change it, and nor do repeats.
-- Levels are refused exactly when they span less than a kilometer, disagree at the lowest level or at a nearest level to the top of the kilometer, or have that top in a gap of more than 2,000 m. The reason is the first of those that applies.
-- A profile is ducting exactly when its gradient is at or past the threshold. Any other has a positive, finite k, which is the formula's, rounded down to three places. Less bending never gives a larger k.
-- Those two roundings together never hide a duct, report one that isn't there, or give a k above the exact one for those levels.
+- The gradient is the exact change in N over the lowest kilometer, interpolated and rounded up to three places. The order of the levels doesn't change it, and nor do repeats.
+- Levels are refused exactly when they span less than a kilometer, have two refractivities at the lowest level or at a nearest one to the top of the kilometer, or have that top in a gap of more than 2,000 m. The reason is the first of those that applies.
+- A profile is ducting exactly when its gradient is -157 or steeper. Any other has a positive, finite k, which is the formula's, rounded down to three places. Less bending never gives a larger k.
+- Rounding the gradient and then k never hides a duct, reports one that isn't there, or gives a k above the exact one for those levels.
 
 From profiles to a report:
-- A report has the k of each of the season's non-ducting profiles and no others, and counts exactly its ducting ones. The four seasons' counts add up to the number of profiles.
-- A percentile is the highest of those k-factors that the given share of them reach, and there is one unless there are no k-factors.
+- A season's report has the k of each of its non-ducting profiles and no others, and counts exactly its ducting ones. The four seasons' counts add up to the number of profiles.
+- A percentile is the highest k that at least the given share of the season's non-ducting profiles reach. There's always one, unless the season has no such profiles.
 
-The proofs start from the list of files that was found, from the station and time that each row was read as, and from the text and number that each of its other cells was read as. They end at a report's numbers, and rely on Stet's libraries, as for the month that a time is in.
+**The proofs take all the rows with one station and time for one sounding.** They don't show that two records of a launch, from two files or under two names, agree. A conflict is found only where both have a level at the very same height. Otherwise their levels are mixed, which can give a k that neither record has, or hide a duct that both have. REVIEWS.md has an example.
 
 ## What's checked or only tested
 The compiler checks that the package reaches files only by listing and reading through the handle that it's given. That handle checks on every call that a name or a link stays inside the folder, which is tested on a real disk too.
