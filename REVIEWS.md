@@ -41,3 +41,56 @@ These gaps are named in README.md or NOTES.md. Each was tried, and could hurt a 
 5. **Some packed files are passed over in silence.** Beside a good file, b.zip, b.tar.gz, b.csv.Z and b.csv.7z are left out, and the read succeeds.
 6. **If most of a station's soundings start too high, those are the ones that count.** With two that start at 500 m and a duct that starts at 10 m, the lossy read skips the duct.
 7. **A trapping layer inside the kilometer isn't reported.** (10, 380), (110, 330) and (1010, 300) fall by 500 N-units per km over the first 100 m, and give k = 2.038.
+
+## 2027-01-07, a second look at the same code
+One more bug was found. The one above is still open.
+
+### What was tried
+It looks where the review above didn't, again through a separate program that imports the package.
+- Files that are replaced, rewritten in place or moved during a read, on two kinds of file system. Replacing one file with the same rows never gave a wrong answer, in 1,500 reads. Moving soundings from one file to another did, as below.
+- 400 reads with deadlines from 0 to 40 ms, and 32 reads at once. Each failed or gave the whole archive.
+- 30 odd file names and depths, such as Latin-1 names and 1,500 nested folders. Also 13 spellings of the granted folder, absolute links, handles to only some files, and a file of 4.5 GB, which took 8 s.
+- A file without read permission fails the read. That was only tried on the fake disk.
+- The fakes from another project's tests, all 1,200,001 gradients, and `stet release` of the package.
+- About 25 files with the habits and mistakes of real ones. Those that could hurt are listed below.
+
+### Bug: if the archive is updated during a read, soundings that never left it can go missing, with no warning
+**Input.** A folder has 1975-2023.csv, which is 121 MB of another station and makes a read take 0.5 s, and this current.csv:
+
+```csv
+station,time,height_m,refractivity
+A,2024-01-01T00:00:00Z,10,320
+A,2024-01-01T00:00:00Z,1010,380
+A,2024-01-02T00:00:00Z,10,320
+A,2024-01-02T00:00:00Z,1010,160
+A,2025-01-01T00:00:00Z,10,320
+A,2025-01-01T00:00:00Z,1010,280
+```
+
+Start either read. After 0.1 s, roll the year over: first add 2024.csv with the four rows from 2024, and then replace current.csv with one that has just the last two. Write each under a hidden name and rename it into place, so that no file is ever half written.
+
+**The right answer.** The report that a read gives before, between and after those two steps, or else a failure. All three soundings are in the archive at every moment, and rule 8 of NOTES.md says that each is counted once or listed as skipped, or else the read fails. Neither README.md nor NOTES.md says that the folder has to stay still.
+
+    Dec-Feb: 2 used, 1 left out as ducting; k at 99.9% 0.723, 99% 0.723, 90% 0.723, 50% 1.341, 10% 1.341
+
+**What it did.** Both reads succeeded without 2024, in 10 runs of 10 each, and the lossy one listed nothing as skipped. The duct is gone, and the k at 99.9% asks for too little clearance.
+
+    Dec-Feb: 1 used, 0 left out as ducting; k at 99.9% 1.341, 99% 1.341, 90% 1.341, 50% 1.341, 10% 1.341
+
+Two other updates gave the same wrong report:
+- The granted folder is a link, as README.md allows, and is switched during the read from a complete copy of the old layout to one of the new. That was 10 runs of 10.
+- 2024.csv is moved back and forth between two subfolders. That was 1 run of 600.
+
+An archive that nothing writes to during a read isn't affected.
+
+### For the owner to decide
+Each of these follows README.md, NOTES.md or the CSV standard, and gives its answer in a strict read with no warning. The numbers go on from the list above.
+
+8. **A gap of up to 2,000 m can hide a duct.** (10, 400), (1010, 235) and (2010, 200) are ducting. With the 235 blank, k is 2.754.
+9. **Two ditto marks in an unused column swallow the rows between them.** A lone `"` opens a quoted cell, and the next one closes it. Three soundings of two rows each have a `note` column, with `"` in the last row of the first two. The second, which is a duct, is neither counted nor listed.
+10. **Rows from the balloon's descent count as levels.** (100, 320), (600, 300), (1100, 280) and (3000, 220) give k = 1.341. Add (1500, 262), (700, 296) and (20, 360), as it falls into a valley, and the sounding starts where it landed, and gives 1.957.
+11. **A file that's cut between rows can hide a duct, if its rows go from the top down.** (1200, 284), (1000, 291), (90, 342.5) and (12, 450) are ducting. Without the last line, k is 1.533. It's 1.533 too if just the 450 is blank, even with that row's pressure, temperature and dew point beside it.
+12. **A wrong unit that's in range is taken as it is.** The (height, pressure, temperature, humidity) rows (12, 1013, 30, 90) and (1012, 900, 26, 10) are ducting. With the humidities as 0.9 and 0.1, k is 1.210. Pressures in kPa pass too, and so do pressures that rise with height.
+13. **One launch counts twice if two files time it differently,** as with a nominal 00:00 and a release at 23:02 the day before.
+14. **A name in the list has to have the very same characters as the file's.** With Zürich → LSZH, rows that spell the ü as a u and a separate accent stay under a station that prints as Zürich. A pair also does nothing if its old name starts with a byte-order mark, as it may in a list that's loaded from a file.
+15. **With `grants.readable_files`, a name that matches nothing is passed over.** Given 2025.csv and either a missing file or `./2023.csv`, which does exist, the read succeeds with just 2025.
