@@ -1,7 +1,7 @@
 // A sounding that's in several files, or under several names. These see only what a caller would.
 
 import grants
-import refractivity { ArchiveError, Height, LossyArchive, Refractivity }
+import refractivity { ArchiveError, Height, Level, LossyArchive, Refractivity }
 import system { FakeDisk }
 
 with Fs, Disk, FileInfo, FileControl = FakeDisk.new()
@@ -83,4 +83,70 @@ test "a record is whole if it starts 100 m from the ground, and no further" {
 
   put_records([[(10, 320), (1210, 260)], [(110.001, 310), (1110.001, 280)]])
   expect outline() == ["-36.999, k = 1.308"]
+}
+
+// There are few of each, so that flights often share a file or a name, or both.
+type Few = Int where 0 <= it <= 2
+type Choice = Int where 0 <= it <= 5
+
+// The station's ground is at 100 m, so the first four of these are near it.
+const starts: List<Int> = [100, 0, 95, 200, -1, 201]
+const depths: List<Int> = [1000, 1250, 1500, 1750, 500, 2500]
+const gradients: List<Int> = [-40, -160, -156, -157, 20, -200]
+
+// Two levels.
+data Flight { file: Few, name: Few, start: Choice, depth: Choice, gradient: Choice }
+
+type Flights = List<Flight> where it.size <= 3
+
+fn Flight.levels(self) -> Levels {
+  (start, depth) = (starts[@start], depths[@depth])
+  top = 500 + gradients[@gradient] * depth / 1000
+  [(Height(start), 500), (Height(start + depth), Refractivity(top))]
+}
+
+// Returns the gradient of these flights' rows taken together, or the reason that they have none.
+fn measure_together(flights: [Flight]) -> refractivity.Gradient fails refractivity.Flaw {
+  rows = flights.flat_map(flight => flight.levels())
+  gradient = refractivity.gradient_of(rows.map(row => Level { height: row.0, refractivity: row.1 }))
+  start = rows.map(row => row.0).min() else panic("they have a gradient")
+  if not (0 <= start <= 200) {
+    fail :off_ground(refractivity.OffGround { start, ground: 100 })
+  }
+
+  gradient
+}
+
+test "however a launch is filed and named, it looks no safer than any of its whole records" (
+  first: Flight,
+  second: Flight,
+  rest: Flights,
+) {
+  flights = [first, second].list() + rest
+  for day in 2..=3 {
+    put("day{day}.csv", rows_of("S0", [(100, 320), (1100, 280)], day))
+  }
+
+  for file, filed in flights.group_by(flight => flight.file) {
+    put("{file}.csv", filed.map(flight => rows_of("S{flight.name}", flight.levels())).join(""))
+  }
+
+  lossy = read_lossy([("S1", "S0"), ("S2", "S0")])
+  (profiles, skipped) = (lossy.archive["S0"], lossy.skipped.map(bad => "{bad.flaw}"))
+  expect profiles.size + skipped.size == 3
+
+  together = measure_together(flights) catch flaw {
+    expect skipped == ["{flaw}"]
+    return
+  }
+
+  records = flights.group_by(flight => (flight.file, flight.name)).values()
+  whole = records.filter_map(record => some(measure_together(record)) catch _ { none })
+  if whole.size < 2 {
+    expect skipped.is_empty() and profiles[0].gradient == together
+  } else if whole.any(gradient => gradient <= -157) and whole.any(gradient => gradient > -157) {
+    expect skipped == ["one of its records is ducting, and another isn't"]
+  } else {
+    expect skipped.is_empty() and profiles[0].gradient == whole.max()
+  }
 }
