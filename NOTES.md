@@ -1,9 +1,7 @@
 # Notes
 
 ## Open questions
-The ticket on old names says that a season's counts are those of both names added together. In two cases that would break a rule below, so the names are read as one station, just as if the files had been edited. Is that what you want?
-- **Both names have a sounding at the same time.** Adding would count one launch twice, against rules 4 and 8. So its rows are one sounding, which counts once, or has no gradient if they conflict.
-- **The names' soundings start at different heights.** Adding could give a station a k from far off its ground, against rule 7. So it has one ground, from the soundings of all its names. A sounding that counted under its own name may then be skipped, and one that was skipped as off the ground may count. A station that moved more than 100 m up or down when it was renamed can't be made one full record.
+None.
 
 ## Rules that must always hold
 1. Every profile is reported either with a positive, finite k or as ducting, and never both.
@@ -18,6 +16,8 @@ The ticket on old names says that a season's counts are those of both names adde
 10. A weather file gives exactly the profiles that it would with each row's N, as I'd get it for that one reading, written in a `refractivity` column.
 11. An old name in my list is never a station in the result, or the station of a skipped sounding.
 12. A station that my list doesn't mention is reported exactly as it is without the list.
+13. A launch under two joined names counts once, and joined names have one ground.
+14. A sounding with two or more whole records never has a k above any of theirs, and never has a k if one of them is ducting.
 
 ## Other rules
 - Only the gradient over the whole lowest kilometer counts. A trapping layer inside it isn't reported if that gradient is above the threshold.
@@ -27,13 +27,13 @@ The ticket on old names says that a season's counts are those of both names adde
 - A row with no height isn't complete, so its N isn't worked out, and can't be refused as out of range.
 - The top of the kilometer is interpolated between the nearest levels.
 - A row that's repeated counts once. Two refractivities at one height leave a sounding with no gradient only if that's its lowest level, or a nearest level to the top of the kilometer.
-- If a sounding has no gradient for several reasons, the first of these is given: it has no complete level, it's too shallow, it has two refractivities at one height, it has too wide a gap, or it starts off the ground. Heights in a reason have no trailing zeros.
+- If a sounding has no gradient for several reasons, the first of these is given: it has no complete level, it's too shallow, it has two refractivities at one height, it has too wide a gap, it starts off the ground, or only some of its whole records are ducting. Heights in a reason have no trailing zeros.
 - Only a read of an archive says that a sounding has no complete level. To `gradient_of`, an empty list is too shallow.
 - Files and folders whose names start with a dot are passed over. Case doesn't matter in `.csv` or in a column's name, but it does in a station's. Spaces of any kind around a cell's text are ignored. Otherwise, stations are the same only if their names have the same characters, or the caller's list of old names joins them.
 - Spaces outside a cell's quotes, as in `A, "calm, clear"`, make the file bad, since that could be two cells or three.
 - Only the columns that a file uses have to have names of their own. Every row has to have as many cells as the header.
 - A file that has neither `refractivity` nor enough weather columns is told of both, with every weather column that it lacks.
-- A link to a file counts as that file, under the link's own name. A link that leads out of the folder, to nothing, or to a folder that can't be listed fails the read as unreadable, since there's no telling what's there.
+- A link to a file counts as that file, under the link's own name. So a file and a link to it each have a record of a sounding, as two copies would. A link that leads out of the folder, to nothing, or to a folder that can't be listed fails the read as unreadable, since there's no telling what's there.
 - A folder with no soundings fails the read. So does a bad or unreadable file, even if the read is lossy. A file with just a header adds nothing, and an empty one is bad.
 - A list of old names is checked before the folder is touched. If it has several faults, the first pair with a blank name or a second current name is reported, and otherwise the first current name that's also an old one.
 - Stations come in order of current name, and profiles in order of time. A skipped sounding is in no season's counts.

@@ -46,7 +46,7 @@ Every .csv file in the folder and below it is read, apart from those with hidden
 
 A file, or a link to one, whose name ends in `.csv.gz`, `.csv.bz2`, `.csv.xz`, `.csv.zst` or `.csv.zip`, in any case, fails either read too. Replace it with the unpacked file. Hidden names and all other endings, such as `.tar.gz`, are passed over.
 
-Each complete row is one level, and the rows with the same station and time are one sounding, in any order and in any files. Other columns are ignored.
+Each complete row is one level, and the rows with the same station and time are one sounding, in any order and in any files. But it can matter which file a row is in, if [a launch is in the archive twice](#a-launch-thats-in-the-archive-twice). Other columns are ignored.
 
 ```csv
 station,time,height_m,refractivity
@@ -118,8 +118,15 @@ In either kind of file, a cell that's empty or only spaces is a missing value. A
 
 A blank station or time fails both reads. So does anything but a blank or a number within its limits in a column that the file uses, even in a row that would give no level.
 
+### A launch that's in the archive twice
+A *record* is a sounding's rows that are in one file under one name. It's *whole* if it has a gradient by itself, and starts within 100 m of its station's ground.
+
+A sounding with two or more whole records takes the highest of their own gradients, which is the lowest k. If one of them is ducting and another isn't, it has no gradient.
+
+**With fewer than two whole records, all of a sounding's rows are measured together.** That lets a sounding be split between files. But if a partial record disagrees with the rest, or two accounts of a launch are in one file under one name, their levels are mixed. That can give a k that neither has, or hide a duct. A conflict is found only where both have a level at the very same height.
+
 ### Soundings with no gradient
-A sounding is measured from its own lowest level. It has no gradient if:
+A sounding is measured from its own lowest level. It has no gradient if its whole records disagree about ducting, or if any of these is true of all its rows together:
 - It has no complete level.
 - It doesn't reach a kilometer above its lowest level.
 - It has two refractivities at that level, or at a nearest one to the top of the kilometer.
@@ -144,8 +151,8 @@ fn main() {
 }
 ```
 
-A row with an old name is read as if it had the current one. So 72206 gets the profiles of all three names, in order of time, and their soundings with no gradient are reported under 72206 too. A season's counts are those of the names added together, except in two cases:
-- **A sounding that's under two of the names counts once.** If they disagree about it, that's a conflict, as it is between two files.
+A row with an old name goes under the current one. So 72206 gets the profiles of all three names, in order of time, and their soundings with no gradient are reported under 72206 too. A season's counts are those of the names added together, except in two cases:
+- **A sounding that's under two of the names counts once.** Each name has a [record](#a-launch-thats-in-the-archive-twice) of it, as two files would.
 - **The station has one ground,** from the soundings of all its names. So if it moved more than 100 m up or down when it was renamed, the soundings from one site have no gradient.
 
 Case matters in a name, and spaces around it don't. A current name needn't be in any file. A pair whose old name is in no file does nothing, and one that's repeated counts once.
@@ -184,13 +191,15 @@ From a list of old names to a row's station:
 From the rows to an archive, where a station includes its old names:
 - A read succeeds only if it has gone through every row of every file that it found, and none was bad.
 - There's one sounding for each station and time that's in a row, even a row that gave no level, and there are no others. A sounding has the levels of all its rows, and no others.
+- Each of a sounding's records has the levels of its rows in one file under one name, and no record is left out. It's only tested that each is counted just once.
 - In a lossy read, each sounding becomes either one profile or one skipped entry, and nothing else is reported. A profile has its sounding's time and gradient.
-- A sounding is skipped exactly when it has no complete level, its levels are refused as below, or it starts more than 100 m from its station's ground. Its entry gives the first of those reasons that applies.
+- A sounding is skipped exactly when it has no complete level, its levels are refused as below, it starts more than 100 m from its station's ground, or one of its whole records is ducting and another isn't. Its entry gives the first of those reasons that applies.
+- Any other sounding has the highest gradient of its whole records, if it has two or more, and otherwise that of all its levels together. So with two or more, it never has a k above any of theirs, and never has a k if one of them is ducting.
 - A station's ground is the median height at which its soundings start, or the lower of the middle two. Soundings with no level are left out of that.
 - Stations are in order of name, and profiles in order of time.
 - Once the files are read, a lossy read fails only if they had no soundings. `read_archive` gives the same archive if nothing was skipped, and otherwise fails with the first skipped sounding.
 
-From a sounding to a k:
+From levels to a k:
 - The gradient is the exact change in N over the lowest kilometer, interpolated and rounded up to three places. The order of the levels doesn't change it, and nor do repeats.
 - Levels are refused exactly when they span less than a kilometer, have two refractivities at the lowest level or at a nearest one to the top of the kilometer, or have that top in a gap of more than 2,000 m. The reason is the first of those that applies.
 - A profile is ducting exactly when its gradient is -157 or steeper. Any other has a positive, finite k, which is the formula's, rounded down to three places. Less bending never gives a larger k.
@@ -200,15 +209,13 @@ From profiles to a report:
 - A season's report has the k of each of its non-ducting profiles and no others, and counts exactly its ducting ones. The four seasons' counts add up to the number of profiles.
 - A percentile is the highest k that at least the given share of the season's non-ducting profiles reach. There's always one, unless the season has no such profiles.
 
-**The proofs take all the rows with one station and time for one sounding.** They don't show that two records of a launch, from two files or under two names, agree. A conflict is found only where both have a level at the very same height. Otherwise their levels are mixed, which can give a k that neither record has, or hide a duct that both have. REVIEWS.md has an example.
-
 ## What's checked or only tested
 The compiler checks that the package reaches files only by listing and reading through the handle that it's given. That handle checks on every call that a name or a link stays inside the folder, which is tested on a real disk too.
 
 These are only tested:
 - **Finding the files,** with hidden names, links, hard-linked copies, and a disk that fails. That includes refusing compressed files and links to folders. Generated names and layouts of links are compared with a plain model.
 - **Reading a row:** splitting the CSV text, finding its columns, and each cell's form, limits and rounding. So it's only tested that a good file is accepted, that a cell of spaces is blank, that a dew point is checked in a row that gives no level, and that a bad file's line and column are named.
-- **A read with a list of old names, next to one without.** Generated archives are compared with edited copies, and with the names' records added together. A station that the list doesn't mention is compared with its report without the list.
+- **A read with a list of old names, next to one without.** Generated archives are compared with edited copies that have a file for each name, and with the names' records added together. A station that the list doesn't mention is compared with its report without the list.
 - **The formula for N,** which is worked out in floats. Generated readings are compared with a plain version of it. A generated weather row, with every pattern of blanks, is also compared with a file that has its N.
 - **The season of a time outside the years 0 to 9999,** which no archive can hold.
 - **The printed text and the fake archive.**

@@ -38,8 +38,8 @@ ArchiveError is Shown {
 // Reads every .csv file in the folder and below it, apart from those with hidden names. It fails if
 // any file or sounding can't be used, since percentiles of the rest could be too hopeful.
 //
-// Each of `renames` is an old name and that station's current name, as in ("KJAX", "72206"). A row
-// with the old name is read as if it had the current one.
+// Each of `renames` is an old name and that station's current name, as in ("KJAX", "72206"). The
+// old name's soundings are reported under the current one.
 pub fn read_archive(folder: grants.Readable, renames: [(Text, Text)] = []) -> Archive
     fails ArchiveError uses files.read {
   claim never uses files except [read_archive_lossy]
@@ -114,7 +114,8 @@ pub fn read_archive_lossy(folder: grants.Readable, renames: [(Text, Text)] = [])
     every read_soundings returned soundings {
       every station, profiles in result.archive {
         soundings.by_station.get(station) is some(by_time) and every profile in profiles {
-          by_time.get(profile.time) is some(levels) and starts_near_the_ground(levels, by_time)
+          by_time.get(profile.time) is some(sounding)
+            and starts_near_the_ground(sounding.levels, by_time)
         }
       }
     }
@@ -124,8 +125,8 @@ pub fn read_archive_lossy(folder: grants.Readable, renames: [(Text, Text)] = [])
   claim if succeeds {
     every read_soundings returned soundings {
       every station, by_time in soundings.by_station {
-        every launched, levels in by_time {
-          levels.is_empty() == any bad in result.skipped {
+        every launched, sounding in by_time {
+          sounding.levels.is_empty() == any bad in result.skipped {
             bad.station == station and bad.time == launched and bad.flaw is :no_level
           }
         }
@@ -149,6 +150,7 @@ pub fn read_archive_lossy(folder: grants.Readable, renames: [(Text, Text)] = [])
 
 fn read_soundings(folder: grants.Readable, renames: Renames) -> Soundings {
   claim if succeeds { gathers_the_rows_read(result, Soundings {}, renames) }
+  claim if succeeds { gathers_the_records_read(result, Soundings {}, renames) }
   claim if succeeds { result.has_no_old_name(renames) }
   claim if succeeds {
     any find_csv_files returned files {
@@ -160,8 +162,11 @@ fn read_soundings(folder: grants.Readable, renames: Renames) -> Soundings {
   files = find_csv_files(folder)
   for at, file in files {
     invariant every done in files[..at] { was_added(done) }
+    invariant gathers_the_rows_read(soundings, Soundings {}, renames)
+    invariant gathers_the_records_read(soundings, Soundings {}, renames)
 
-    soundings.add_file(file, folder.read_text(file), renames)
+    found = read_records(file, folder.read_text(file))
+    soundings.add_file(found, renames)
   }
 
   soundings
@@ -169,6 +174,6 @@ fn read_soundings(folder: grants.Readable, renames: Renames) -> Soundings {
 
 spec fn was_added(file: Str) -> Bool {
   any grants.Readable.read_text(_, name) returned text {
-    name == file and Soundings.add_file(file: file, text: text) returned _
+    name == file and read_records(file: file, text: text) returned _
   }
 }

@@ -15,8 +15,15 @@ pub type Refractivity = NUnits where 0 <= it <= 600
 pub data Level { height: Height, refractivity: Refractivity }
 
 // Why a sounding has no gradient. A conflict is two different refractivities at one height. Only a
-// read of an archive gives `no_level`, for a sounding whose rows all have blanks.
-pub type Flaw = no_level | too_shallow | conflict(Height) | gap(Gap) | off_ground(OffGround)
+// read of an archive gives `no_level`, for a sounding whose rows all have blanks, and
+// `disputed_duct`, for one that's ducting in just some of the files or names that have all of it.
+pub type Flaw =
+  | no_level
+  | too_shallow
+  | conflict(Height)
+  | gap(Gap)
+  | off_ground(OffGround)
+  | disputed_duct
 
 // The nearest levels to the top of the kilometer are too far apart to interpolate between.
 pub data Gap { below: Height, above: Height }
@@ -35,6 +42,7 @@ Flaw is Shown {
         "it has no level between {in_meters(below)} and {in_meters(above)}"
       :off_ground(OffGround { start, ground }) =>
         "it starts at {in_meters(start)}, but its station's ground is at {in_meters(ground)}"
+      :disputed_duct => "one of its records is ducting, and another isn't"
     }
   }
 }
@@ -52,7 +60,7 @@ const max_gap: Meters = 2000
 // The result is rounded up, so it reaches the trapping threshold exactly when the true value does.
 pub fn gradient_of(levels: [Level]) -> Gradient fails Flaw uses nothing {
   claim never panics
-  claim never fails :no_level | :off_ground(_)
+  claim never fails :no_level | :off_ground(_) | :disputed_duct
   claim (fails :too_shallow) == not spans_a_kilometer(levels)
   claim if fails :conflict(height) {
     any a in levels {

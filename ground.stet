@@ -9,15 +9,15 @@ const max_distance_from_ground: Meters = 100
 // have no gradient count too, so long as they have a level. If none does, there's no ground.
 fn ground_of(by_time: Launches) -> Height? {
   claim never panics
-  claim (result is none) == every _, levels in by_time { levels.is_empty() }
+  claim (result is none) == every _, sounding in by_time { sounding.levels.is_empty() }
   claim if result is some(ground) { is_lower_median(ground.units, starts_of(by_time)) }
-  claim every _, levels in by_time {
-    if result is some(ground) and (start_of(levels) - ground.units).abs() <= 100_000 {
-      starts_near_the_ground(levels, by_time)
+  claim every _, sounding in by_time {
+    if result is some(ground) and (start_of(sounding.levels) - ground.units).abs() <= 100_000 {
+      starts_near_the_ground(sounding.levels, by_time)
     }
   }
 
-  starts = by_time.filter_map((_, levels) => lowest_height(levels))
+  starts = by_time.filter_map((_, sounding) => lowest_height(sounding.levels))
   prove starts.map(start => start.units) == starts_of(by_time)
   if starts.is_empty() { return none }
   lower_median(starts)
@@ -88,7 +88,9 @@ spec fn is_lower_median(median: Int, starts: [Int]) -> Bool {
 
 // A sounding with no level has no start.
 spec fn starts_of(by_time: Launches) -> [Int] {
-  by_time.filter_map((_, levels) => if levels.is_empty() { none } else { start_of(levels) })
+  by_time.filter_map((_, sounding) => {
+    if sounding.levels.is_empty() { none } else { start_of(sounding.levels) }
+  })
 }
 
 spec fn start_of(levels: [Level]) -> Int { levels.map(level => level.height.units).min() else 0 }

@@ -15,8 +15,8 @@ fn Soundings.measure(self) -> LossyArchive {
     // The claims hold of the stations that are done.
     invariant archive.keys() == stations[..at]
     invariant every name, profiles in archive {
-      @by_station.get(name) is some(by_time) and every launched, levels in by_time {
-        is_reported(name, ground_of(by_time), launched, levels, profiles, skipped)
+      @by_station.get(name) is some(by_time) and every launched, sounding in by_time {
+        is_reported(name, ground_of(by_time), launched, sounding, profiles, skipped)
       }
     }
 
@@ -50,8 +50,8 @@ fn Soundings.measure(self) -> LossyArchive {
 }
 
 fn measure_station(station: Str, by_time: Launches) -> (List<Profile>, List<BadSounding>) {
-  claim every launched, levels in by_time {
-    is_reported(station, ground_of(by_time), launched, levels, result.0, result.1)
+  claim every launched, sounding in by_time {
+    is_reported(station, ground_of(by_time), launched, sounding, result.0, result.1)
   }
 
   claim every profile in result.0 { is_profile_from(profile, by_time) }
@@ -64,8 +64,8 @@ fn measure_station(station: Str, by_time: Launches) -> (List<Profile>, List<BadS
   times = by_time.keys().sorted()
   for at, launched in times {
     invariant every done in times[..at] {
-      by_time.get(done) is some(levels)
-        and is_reported(station, ground, done, levels, profiles, skipped)
+      by_time.get(done) is some(sounding)
+        and is_reported(station, ground, done, sounding, profiles, skipped)
     }
 
     // What's pushed next is later than all so far, which keeps both lists in order.
@@ -79,8 +79,8 @@ fn measure_station(station: Str, by_time: Launches) -> (List<Profile>, List<BadS
 
     invariant profiles.size + skipped.size == at
 
-    levels = by_time.get(launched) else panic("that's one of the keys")
-    gradient = gradient_near(ground, levels) catch flaw {
+    sounding = by_time.get(launched) else panic("that's one of the keys")
+    gradient = sounding.gradient(ground) catch flaw {
       skipped.push(BadSounding { station, time: launched, flaw })
       continue
     }
@@ -95,8 +95,8 @@ fn measure_station(station: Str, by_time: Launches) -> (List<Profile>, List<BadS
 
 spec fn has_every_sounding(lossy: LossyArchive, soundings: Soundings) -> Bool {
   every station, by_time in soundings.by_station {
-    lossy.archive.get(station) is some(profiles) and every launched, levels in by_time {
-      is_reported(station, ground_of(by_time), launched, levels, profiles, lossy.skipped)
+    lossy.archive.get(station) is some(profiles) and every launched, sounding in by_time {
+      is_reported(station, ground_of(by_time), launched, sounding, profiles, lossy.skipped)
     }
   }
 }
@@ -105,11 +105,11 @@ spec fn is_reported(
   station: Str,
   ground: Height?,
   launched: Moment,
-  levels: [Level],
+  sounding: Sounding,
   profiles: [Profile],
   skipped: [BadSounding],
 ) -> Bool {
-  gradient = gradient_near(ground, levels) catch flaw {
+  gradient = sounding.gradient(ground) catch flaw {
     return any bad in skipped {
       bad.station == station and bad.time == launched and bad.flaw == flaw
     }
@@ -130,14 +130,14 @@ spec fn has_nothing_else(lossy: LossyArchive, soundings: Soundings) -> Bool {
 }
 
 spec fn is_profile_from(profile: Profile, by_time: Launches) -> Bool {
-  by_time.get(profile.time) is some(levels)
-    and gradient_near(ground_of(by_time), levels) returns gradient
+  by_time.get(profile.time) is some(sounding)
+    and sounding.gradient(ground_of(by_time)) returns gradient
     and gradient == profile.gradient
 }
 
 spec fn is_skipped_from(bad: BadSounding, by_time: Launches) -> Bool {
-  by_time.get(bad.time) is some(levels)
-    and gradient_near(ground_of(by_time), levels) fails flaw
+  by_time.get(bad.time) is some(sounding)
+    and sounding.gradient(ground_of(by_time)) fails flaw
     and flaw == bad.flaw
 }
 

@@ -19,6 +19,7 @@ part weather
 part renames
 part soundings
 part ground
+part records
 part measure
 part folders
 part archive

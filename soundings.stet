@@ -1,4 +1,4 @@
-// From the text of CSV files to the levels of each sounding.
+// From the text of CSV files to the records of each sounding.
 
 part of refractivity
 
@@ -55,53 +55,101 @@ type Soundings { by_station: Map<Text, Launches> = Map() }
   // There's no station without a sounding, so each one comes from a row.
   claim every _, by_time in @by_station { not by_time.is_empty() }
 
-// The levels of each of a station's soundings, by its time. One whose rows all have blanks is here
-// too, with no levels.
-type Launches = Map<Moment, List<Level>>
+// Each of a station's soundings, by its time. One whose rows all have blanks is here too, with no
+// levels.
+type Launches = Map<Moment, Sounding>
 
-fn Soundings.add_file(edit self, file: Str, text: Str, renames: Renames) fails BadFile {
-  claim gathers_the_rows_read(self, old self, renames)
+fn Soundings.add_file(edit self, found: FileRecords, renames: Renames) {
+  claim every station: Text, launched: Moment, fact: Fact {
+    @has(station, launched, fact)
+      == ((old self).has(station, launched, fact) or found.says(station, launched, fact, renames))
+  }
+
   claim if (old self).has_no_old_name(renames) { @has_no_old_name(renames) }
+
+  for name, by_time in found.by_name {
+    invariant every station: Text, launched: Moment, fact: Fact {
+      @has(station, launched, fact)
+        == ((old self).has(station, launched, fact) or any done, records in found.by_name {
+          not _rest.has(done)
+            and renames.current_name(done) == station
+            and records.get(launched) is some(record)
+            and fact.is_from(record)
+        })
+    }
+
+    @add_records(renames.current_name(name), by_time)
+  }
+}
+
+fn Soundings.add_records(edit self, current: Str, by_time: Map<Moment, Record>) {
+  claim every station: Text, launched: Moment, fact: Fact {
+    @has(station, launched, fact)
+      == ((old self).has(station, launched, fact)
+        or (station == current and by_time.get(launched) is some(record) and fact.is_from(record)))
+  }
+
+  claim every station, _ in @by_station { station == current or (old @by_station).has(station) }
+
+  for launched, record in by_time {
+    invariant every station: Text, at: Moment, fact: Fact {
+      @has(station, at, fact)
+        == ((old self).has(station, at, fact)
+          or (station == current
+            and not _rest.has(at)
+            and by_time.get(at) is some(done)
+            and fact.is_from(done)))
+    }
+
+    @by_station.get_or_insert(current, Map()).get_or_insert(launched, Sounding {}).add(record)
+  }
+}
+
+// One file's records, by the name that the file gives each, and then by its time.
+type FileRecords { by_name: Map<Text, Map<Moment, Record>> = Map() }
+
+fn read_records(file: Str, text: Str) -> FileRecords fails BadFile {
+  claim if succeeds { has_just_the_rows_read(result) }
   claim if succeeds { has_read_every_row(text) }
 
-  @add_rows(file, text, renames) catch csv.ParseError(error) {
+  read_rows(file, text) catch csv.ParseError(error) {
     fail BadFile { file, line: error.line, fault: :not_csv(error.kind) }
   }
 }
 
-fn Soundings.add_rows(edit self, file: Str, text: Str, renames: Renames) {
-  claim gathers_the_rows_read(self, old self, renames)
-  claim if (old self).has_no_old_name(renames) { @has_no_old_name(renames) }
+fn read_rows(file: Str, text: Str) -> FileRecords {
+  claim if succeeds { has_just_the_rows_read(result) }
   claim if succeeds { has_read_every_row(text) }
 
   // A `named_reader` would refuse a repeated name, even among the columns that aren't used.
-  var rows = csv.reader(text, ',')
+  var rows = csv.reader(text, ','), found = FileRecords {}
   _ = rows.next()  // An empty file leaves the row empty, and so has none of the columns.
   header = read_header(rows.row) catch fault { fail BadFile { file, line: rows.line, fault } }
   while rows.next() {
     invariant after csv.reader returned _ { csv.Reader.next.calls.size == read_row.calls.size + 1 }
+    invariant has_just_the_rows_read(found)
 
     row = read_row(header, rows.row) catch fault { fail BadFile { file, line: rows.line, fault } }
-    @add(row, renames)
+    found.add(row)
   }
+
+  found
 }
 
-fn Soundings.add(edit self, row: Row, renames: Renames) {
-  claim every station: Text, launched: Moment, level: Level {
-    @has(station, launched, level)
-      == ((old self).has(station, launched, level) or row.says(station, launched, level, renames))
+fn FileRecords.add(edit self, row: Row) {
+  claim every name: Text, launched: Moment, level: Level {
+    @has(name, launched, level)
+      == ((old self).has(name, launched, level)
+        or (row.station == name and row.time == launched and row.level == level))
   }
 
-  claim every station: Text, launched: Moment {
-    @has_sounding(station, launched)
-      == ((old self).has_sounding(station, launched) or row.is_from(station, launched, renames))
+  claim every name: Text, launched: Moment {
+    @has_launch(name, launched)
+      == ((old self).has_launch(name, launched) or (row.station == name and row.time == launched))
   }
 
-  claim if (old self).has_no_old_name(renames) { @has_no_old_name(renames) }
-
-  current = renames.current_name(row.station)
-  edit levels = @by_station.get_or_insert(current, Map()).get_or_insert(row.time, [])
-  if row.level is some(level) { levels.push(level) }
+  edit record = @by_name.get_or_insert(row.station, Map()).get_or_insert(row.time, [])
+  if row.level is some(level) { record.push(level) }
 }
 
 // How many cells a file's rows have, and where the cell for each of `Column.all` is. A column has
@@ -264,15 +312,39 @@ const exponent_marks = ascii_set("eE")
 // been read since. A row makes a sounding whether or not it has a level.
 spec fn gathers_the_rows_read(now: Soundings, earlier: Soundings, renames: Renames) -> Bool {
   has_their_soundings = every station: Text, launched: Moment {
-    now.has_sounding(station, launched)
-      == (earlier.has_sounding(station, launched)
+    now.has(station, launched, :exists)
+      == (earlier.has(station, launched, :exists)
         or any read_row returned row { row.is_from(station, launched, renames) })
   }
 
   has_their_soundings and every station: Text, launched: Moment, level: Level {
-    now.has(station, launched, level)
-      == (earlier.has(station, launched, level)
+    now.has(station, launched, :level(level))
+      == (earlier.has(station, launched, :level(level))
         or any read_row returned row { row.says(station, launched, level, renames) })
+  }
+}
+
+// The records are those that were there before, and those of the files that have been read since.
+spec fn gathers_the_records_read(now: Soundings, earlier: Soundings, renames: Renames) -> Bool {
+  every station: Text, launched: Moment, record: Record {
+    now.has(station, launched, :record(record))
+      == (earlier.has(station, launched, :record(record)) or any read_records returned found {
+        found.says(station, launched, :record(record), renames)
+      })
+  }
+}
+
+// There's a record for each name and time that's in a row, with those rows' levels and no others.
+spec fn has_just_the_rows_read(found: FileRecords) -> Bool {
+  has_their_launches = every name: Text, launched: Moment {
+    found.has_launch(name, launched)
+      == any read_row returned row { row.station == name and row.time == launched }
+  }
+
+  has_their_launches and every name: Text, launched: Moment, level: Level {
+    found.has(name, launched, level) == any read_row returned row {
+      row.station == name and row.time == launched and row.level == level
+    }
   }
 }
 
@@ -346,14 +418,50 @@ spec fn Soundings.has_no_old_name(self, renames: Renames) -> Bool {
   every station, _ in @by_station { not renames.by_old_name.has(station) }
 }
 
-spec fn Soundings.has_sounding(self, station: Str, launched: Moment) -> Bool {
-  @by_station.get(station) is some(by_time) and by_time.has(launched)
+// What a record tells of its sounding: that it exists, that it has a level, or that it has that
+// record.
+spec type Fact = exists | level(Level) | record(Record)
+
+spec fn Fact.is_from(self, record: Record) -> Bool {
+  match self {
+    :exists => true
+    :level(level) => record.has(level)
+    :record(same) => same == record
+  }
 }
 
-spec fn Soundings.has(self, station: Str, launched: Moment, level: Level) -> Bool {
+spec fn Soundings.has(self, station: Str, launched: Moment, fact: Fact) -> Bool {
   @by_station.get(station) is some(by_time)
-    and by_time.get(launched) is some(levels)
-    and levels.has(level)
+    and by_time.get(launched) is some(sounding)
+    and match fact {
+      :exists => true
+      :level(level) => sounding.levels.has(level)
+      :record(record) => sounding.has_record(record)
+    }
+}
+
+spec fn FileRecords.has_launch(self, name: Str, launched: Moment) -> Bool {
+  @by_name.get(name) is some(by_time) and by_time.has(launched)
+}
+
+spec fn FileRecords.has(self, name: Str, launched: Moment, level: Level) -> Bool {
+  @by_name.get(name) is some(by_time)
+    and by_time.get(launched) is some(record)
+    and record.has(level)
+}
+
+spec fn FileRecords.says(
+  self,
+  station: Str,
+  launched: Moment,
+  fact: Fact,
+  renames: Renames,
+) -> Bool {
+  any name, by_time in @by_name {
+    renames.current_name(name) == station
+      and by_time.get(launched) is some(record)
+      and fact.is_from(record)
+  }
 }
 
 spec fn Row.is_from(self, station: Str, launched: Moment, renames: Renames) -> Bool {

@@ -2,12 +2,14 @@ const header = "station,time,height_m,refractivity\n"
 
 fn soundings_in(text: Str) -> Soundings {
   var soundings = Soundings {}
-  soundings.add_file("a.csv", text, Renames {})
+  soundings.add_file(read_records("a.csv", text), Renames {})
   soundings
 }
 
 fn levels_in(text: Str) -> List<Level> {
-  soundings_in(text).by_station.values().flat_map(by_time => by_time.values().flat_map(l => l))
+  soundings_in(text).by_station
+    .values()
+    .flat_map(by_time => by_time.values().flat_map(s => s.levels))
 }
 
 test "rows are gathered by station and by time, however the time is written" {
@@ -20,7 +22,8 @@ test "rows are gathered by station and by time, however the time is written" {
       """
   )
 
-  sizes = soundings.by_station.map((station, by_time) => (station, by_time.map((_, l) => l.size)))
+  sizes =
+    soundings.by_station.map((station, by_time) => (station, by_time.map((_, s) => s.levels.size)))
   expect "{sizes}" == `[("A", [2, 1]), ("B", [1])]`
 }
 
@@ -159,7 +162,7 @@ test "a row with a blank gives no level, but its sounding exists" {
   blank = each("", "  ", "\t\u{a0}", `""`)
   cells = each("0,{blank}", "{blank},320", "{blank},{blank}")
   soundings = soundings_in(header + "A,2025-07-01T12:00:00Z,{cells}")
-  expect soundings.by_station["A"].values() == [[]]
+  expect soundings.by_station["A"].values().map(sounding => sounding.levels) == [[]]
 }
 
 test "a file has to have every column, in every row" {

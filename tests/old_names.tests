@@ -189,7 +189,7 @@ type Name = Int where 0 <= it <= 4
 // The starts are 0, 90 and 180 m. A sounding with no fall is cut short.
 data Sample { name: Name, day: Few, start: Few, fall: Few? }
 
-fn put_samples(folder: Str, samples: [Sample]) {
+fn put_samples(file: Str, samples: [Sample]) {
   var text = "station,time,height_m,refractivity\n"
   for Sample { name, day, start, fall } in samples {
     launch = "S{name},2025-01-0{day + 1}T00:00:00Z"
@@ -199,7 +199,7 @@ fn put_samples(folder: Str, samples: [Sample]) {
     }
   }
 
-  Fs.write_file("{folder}/all.csv", text)
+  Fs.write_file(file, text)
 }
 
 // A list that's accepted: each name that's chosen as current is left off the old ones.
@@ -215,8 +215,13 @@ test "a list gives what editing the files would, and leaves other stations alone
   current_of = pairs_from([(choices.0, choices.1), (choices.2, choices.3)])
   renames = current_of.map((old_name, current) => ("S{old_name}", "S{current}"))
   samples = [first].list() + rest
-  put_samples("published", samples)
-  put_samples("edited", samples.map(s => Sample { ..s, name: current_of.get(s.name) else s.name }))
+  put_samples("published/all.csv", samples)
+
+  // Each name's rows get a file of their own, so that they stay records of their own.
+  for name, named in samples.group_by(sample => sample.name) {
+    current = current_of.get(name) else name
+    put_samples("edited/{name}.csv", named.map(sample => Sample { ..sample, name: current }))
+  }
 
   joined = refractivity.read_archive_lossy(grants.readable("published"), renames)
   edited = refractivity.read_archive_lossy(grants.readable("edited"))
