@@ -31,6 +31,7 @@ None.
 - Only a read of an archive says that a sounding has no complete level. To `gradient_of`, an empty list is too shallow.
 - Files and folders whose names start with a dot are passed over. Case doesn't matter in `.csv` or in a column's name, but it does in a station's. Spaces of any kind around a cell's text are ignored. Otherwise, stations are the same only if their names have the same characters, or the caller's list of old names joins them.
 - Spaces outside a cell's quotes, as in `A, "calm, clear"`, make the file bad, since that could be two cells or three.
+- A carriage return by itself inside a quoted cell is a line break. A quote that nothing later in the file closes is reported as not closed.
 - Only the columns that a file uses have to have names of their own. Every row has to have as many cells as the header.
 - A file that has neither `refractivity` nor enough weather columns is told of both, with every weather column that it lacks.
 - A link to a file counts as that file, under the link's own name. So a file and a link to it each have a record of a sounding, as two copies would. A link that leads out of the folder, to nothing, or to a folder that can't be listed fails the read as unreadable, since there's no telling what's there.

@@ -57,6 +57,8 @@ HARBOR,2025-01-10T00:00:00Z,1450,263.0
 
 Heights are from -500 to 60,000 m and refractivities from 0 to 600 N-units, so a mark such as -9999 is refused. A mark that's in range isn't, so leave the cell blank where there's no value. Numbers are read to the nearest thousandth.
 
+**Each row has to be on one line.** A line break inside a quoted cell, in any column, fails both reads. So a note can't have several lines, since that can't be told from two ditto marks with soundings between them.
+
 The last line needn't end with a line break, so **a file that's cut off inside its last number can't be detected.** If 360 is cut to 36, it's read as 36, and that sounding may be called ducting. If the whole number is cut off, it's read as a blank.
 
 The levels are held in memory during a read, and so is the text of one file. An archive of 770 MB, with 438,000 soundings, took 2.4 s and 540 MB. One weather file of 815 MB, with 17 million rows, took 5 s and 1.2 GB.
@@ -214,7 +216,7 @@ The compiler checks that the package reaches files only by listing and reading t
 
 These are only tested:
 - **Finding the files,** with hidden names, links, hard-linked copies, and a disk that fails. That includes refusing compressed files and links to folders. Generated names and layouts of links are compared with a plain model.
-- **Reading a row:** splitting the CSV text, finding its columns, and each cell's form, limits and rounding. So it's only tested that a good file is accepted, that a cell of spaces is blank, that a dew point is checked in a row that gives no level, and that a bad file's line and column are named.
+- **Reading a row:** splitting the CSV text, finding its columns, and each cell's form, limits and rounding. So it's only tested that a good file is accepted, that a quoted cell can't swallow the lines after it, that a cell of spaces is blank, that a dew point is checked in a row that gives no level, and that a bad file's line and column are named.
 - **A read with a list of old names, next to one without.** Generated archives are compared with edited copies that have a file for each name, and with the names' records added together. A station that the list doesn't mention is compared with its report without the list.
 - **The formula for N,** which is worked out in floats. Generated readings are compared with a plain version of it. A generated weather row, with every pattern of blanks, is also compared with a file that has its N.
 - **The season of a time outside the years 0 to 9999,** which no archive can hold.

@@ -20,6 +20,7 @@ pub data BadFile { file: Text, line: Size, fault: Fault }
 // that it needs instead. It lists those that it lacks.
 pub type Fault =
   | not_csv(csv.ErrorKind)
+  | line_break_in_cell
   | missing_column(Column)
   | missing_weather(List<Column>)
   | bad_cell(Column)
@@ -29,6 +30,7 @@ BadFile is Shown {
   fn text(self) -> Text {
     reason = match @fault {
       :not_csv(kind) => "{kind.message()}"
+      :line_break_in_cell => "a quoted cell runs past the end of its line"
       :missing_column(:refractivity) => describe_lack(weather_columns)
       :missing_column(column) => "there's no column called {column.name}"
       :missing_weather(columns) => describe_lack(columns)
@@ -112,20 +114,14 @@ fn read_records(file: Str, text: Str) -> FileRecords fails BadFile {
   claim if succeeds { has_just_the_rows_read(result) }
   claim if succeeds { has_read_every_row(text) }
 
-  read_rows(file, text) catch csv.ParseError(error) {
-    fail BadFile { file, line: error.line, fault: :not_csv(error.kind) }
-  }
-}
-
-fn read_rows(file: Str, text: Str) -> FileRecords {
-  claim if succeeds { has_just_the_rows_read(result) }
-  claim if succeeds { has_read_every_row(text) }
-
   // A `named_reader` would refuse a repeated name, even among the columns that aren't used.
   var rows = csv.reader(text, ','), found = FileRecords {}
-  _ = rows.next()  // An empty file leaves the row empty, and so has none of the columns.
+  has_quotes = text.has('"')  // Most files have none, and then their cells needn't be searched.
+
+  // An empty file leaves the row empty, and so has none of the columns.
+  _ = next_row(edit rows, file, has_quotes)
   header = read_header(rows.row) catch fault { fail BadFile { file, line: rows.line, fault } }
-  while rows.next() {
+  while next_row(edit rows, file, has_quotes) {
     invariant after csv.reader returned _ { csv.Reader.next.calls.size == read_row.calls.size + 1 }
     invariant has_just_the_rows_read(found)
 
@@ -135,6 +131,23 @@ fn read_rows(file: Str, text: Str) -> FileRecords {
 
   found
 }
+
+// A cell of several lines is valid CSV, but so are two ditto marks with soundings between them.
+fn next_row(edit rows: csv.Reader, file: Str, has_quotes: Bool) -> Bool fails BadFile {
+  has_row = rows.next() catch error {
+    // Only a quoted cell can take a row past the line that it starts on.
+    fault: Fault = if error.line > rows.line { :line_break_in_cell } else { :not_csv(error.kind) }
+    fail BadFile { file, line: rows.line, fault }
+  }
+
+  if has_quotes and rows.row.any(text => text.find_in(line_breaks) is not none) {
+    fail BadFile { file, line: rows.line, fault: :line_break_in_cell }
+  }
+
+  has_row
+}
+
+const line_breaks = ascii_set("\r\n")
 
 fn FileRecords.add(edit self, row: Row) {
   claim every name: Text, launched: Moment, level: Level {

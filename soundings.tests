@@ -216,7 +216,7 @@ table OtherName | text: Str {
 
 data OtherColumn { place: u8, name: OtherName, cell: Text }
 
-test "other columns change nothing, whatever they're called and wherever they are" (
+test "other columns on one line change nothing, whatever they're called and wherever they are" (
   level: Level,
   others: List<OtherColumn>,
 ) {
@@ -232,13 +232,26 @@ test "other columns change nothing, whatever they're called and wherever they ar
   var file = csv.Writer.for_programs(',')
   file.write_row(names)
   file.write_row(cells)
-  expect soundings_in(file.take_text()) == plain
+  if others.any(other => other.cell.has('\n') or other.cell.has('\r')) {
+    expect soundings_in(file.take_text()) fails BadFile(bad)
+      and bad == BadFile { file: "a.csv", line: 2, fault: :line_break_in_cell }
+  } else {
+    expect soundings_in(file.take_text()) == plain
+  }
 }
 
 test "a quote that's never closed is refused, and doesn't swallow the rows after it" {
   row = "A,2025-07-01T12:00:00Z,0,320"
   text = "station,time,height_m,refractivity,note\n{row},\"calm\n{row},\n"
   expect soundings_in(text) fails BadFile(bad) and "{bad}" == "a.csv, line 2: a quote isn't closed"
+}
+
+test "a row that isn't CSV is refused at its own line, even after blank ones" {
+  (row, kind): (Str, csv.ErrorKind) =
+    each(("\rA", :bare_cr), ("A\"", :bare_quote), ("\"A", :unclosed_quote))
+  (before, line) = each(("\n\r\n", 3), ("{header}\n\r\n", 4))
+  expect soundings_in("{before}{row}\n") fails BadFile(bad)
+    and bad == BadFile { file: "a.csv", line, fault: :not_csv(kind) }
 }
 
 test "spaces may be inside a cell's quotes, but not outside them" {
