@@ -1,0 +1,52 @@
+// These see only what a caller would.
+
+import grants
+import refractivity { ArchiveError }
+import system { FakeDisk }
+
+with Fs, Disk, FileInfo, FileControl = FakeDisk.new()
+
+fn expect_both_reads_to_fail(message: Str, renames: [(Text, Text)] = []) {
+  folder = grants.fake_folder().readable
+  expect refractivity.read_archive(folder, renames) fails ArchiveError(error)
+    and "{error}" == message
+  expect refractivity.read_archive_lossy(folder, renames) fails ArchiveError(error)
+    and "{error}" == message
+}
+
+test "a station's name is escaped in a message, and stays as it is in the data" {
+  (station, shown) = each(("A\u{1b}[2JB", `A\x1b[2JB`), ("Ørland", "Ørland"), (`A\B`, `A\B`))
+  launch = "{station},2025-01-01T00:00:00Z"
+  Fs.write_file("a.csv", "station,time,height_m,refractivity\n{launch},10,320\n{launch},500,300")
+  message = "the sounding from {shown} at 2025-01-01T00:00:00.000Z has no gradient: "
+    + "it doesn't reach a kilometer above its lowest level"
+
+  folder = grants.fake_folder().readable
+  expect refractivity.read_archive(folder) fails ArchiveError(error) and "{error}" == message
+
+  lossy = refractivity.read_archive_lossy(folder)
+  expect lossy.skipped.map(bad => "{bad}") == [message]
+  expect lossy.skipped[0].station == station and lossy.archive.keys() == [station]
+}
+
+const garbled: Text = "A\u{1b}[2J\nB"
+const escaped = `A\x1b[2J\x0aB`
+
+test "a file's name is escaped in a message" {
+  (ending, reason) = each(
+    (".csv", ", line 1: there's no column called station"),
+    (".csv.gz", " is compressed, so replace it with the unpacked file"),
+  )
+
+  Fs.write_file("{garbled}{ending}", "")
+  expect_both_reads_to_fail("{escaped}{ending}{reason}")
+}
+
+test "a name in the list of old names is escaped in a message" {
+  start = "can't use the list of old names: {escaped}"
+  expect_both_reads_to_fail("{start} is both an old name and a current one", [(garbled, garbled)])
+  expect_both_reads_to_fail("{start} has two different current names", [
+    (garbled, "X"),
+    (garbled, "Y"),
+  ])
+}
