@@ -1,6 +1,7 @@
 // These see only what a caller would.
 
 import grants
+import io
 import refractivity { ArchiveError }
 import system { FakeDisk }
 
@@ -49,4 +50,23 @@ test "a name in the list of old names is escaped in a message" {
     (garbled, "X"),
     (garbled, "Y"),
   ])
+}
+
+// Any case that's added to `ArchiveError`, or to a type inside it, is drawn too.
+test "every message is one line that's safe to print" (error: ArchiveError) {
+  expect not "{error}".chars.any(char => char.is_unsafe_to_print())
+}
+
+test "a control character is shown as it is in the name of an unreadable file" (drawn: Char) {
+  char = each(drawn, '\u{0}', '\t', '\r', '\u{7f}', '\u{9b}', '\u{2028}', '\u{202e}')
+  name = each("a{char}", system.decode_file_name([0x61, 0xe9]))
+  unreadable = "{io.Error { path: name, reason: :missing }}"
+  shown = if name.chars.any(c => c.is_unsafe_to_print()) {
+    unreadable.split('"').list()[1]
+  } else {
+    name
+  }
+
+  expect "{refractivity.BadEntry.link_to_folder(name)}"
+    == "{shown} is a link to a folder, and links to folders aren't followed"
 }
