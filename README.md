@@ -34,6 +34,8 @@ It prints lines like this one:
 | `gradient_of(levels)`, `bending_of(gradient)` | The two steps, for data that isn't in an archive. |
 | `refractivity_of(reading)` | The N of one reading of pressure, temperature, and dew point or humidity. |
 
+The message of a failure or a skipped sounding is one line, with any control character in a name shown as an escape, such as `\x1b`. The names in the data stay as they are, so if you don't trust the files, print a station as the demo does.
+
 A percentile is always a k that was observed. So with fewer than 1,000 profiles, the one at 99.9% is just the lowest.
 
 demo/main.stet is a small planning tool:
@@ -220,4 +222,4 @@ These are only tested:
 - **A read with a list of old names, next to one without.** Generated archives are compared with edited copies that have a file for each name, and with the names' records added together. A station that the list doesn't mention is compared with its report without the list.
 - **The formula for N,** which is worked out in floats. Generated readings are compared with a plain version of it. A generated weather row, with every pattern of blanks, is also compared with a file that has its N.
 - **The season of a time outside the years 0 to 9999,** which no archive can hold.
-- **The printed text and the fake archive.**
+- **The printed text and the fake archive.** Generated failures of every kind are checked for control characters.

@@ -10,7 +10,7 @@ pub data BadSounding { station: Text, time: Moment, flaw: Flaw }
 
 BadSounding is Shown {
   fn text(self) -> Text {
-    "the sounding from {@station} at {@time} has no gradient: {@flaw}"
+    "the sounding from {printable(@station)} at {@time} has no gradient: {@flaw}"
   }
 }
 
@@ -33,6 +33,23 @@ ArchiveError is Shown {
       :no_soundings => "the folder has no .csv file with a sounding in it"
     }
   }
+}
+
+// Returns a name for a message. A character that could break the line or command the terminal gets
+// the escape that an `io.Error` gives it, such as \x1b.
+fn printable(name: Str) -> Text {
+  var shown = ""
+  for char in name.chars {
+    if char.is_unsafe_to_print() {
+      raw: Text = "{char}"
+      quoted: LogLine = "{raw}"
+      shown.add("{quoted}".trim_chars("\""))
+    } else {
+      shown.push_char(char)
+    }
+  }
+
+  shown
 }
 
 // Reads every .csv file in the folder and below it, apart from those with hidden names. It fails if

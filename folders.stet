@@ -9,8 +9,9 @@ pub type BadEntry = link_to_folder(Text) | compressed(Text)
 BadEntry is Shown {
   fn text(self) -> Text {
     match self {
-      :link_to_folder(name) => "{name} is a link to a folder, and links to folders aren't followed"
-      :compressed(name) => "{name} is compressed, so replace it with the unpacked file"
+      :link_to_folder(name) =>
+        "{printable(name)} is a link to a folder, and links to folders aren't followed"
+      :compressed(name) => "{printable(name)} is compressed, so replace it with the unpacked file"
     }
   }
 }

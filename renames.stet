@@ -9,8 +9,8 @@ BadRename is Shown {
   fn text(self) -> Text {
     match self {
       :blank_name => "a name is blank"
-      :two_current_names(name) => "{name} has two different current names"
-      :old_and_current(name) => "{name} is both an old name and a current one"
+      :two_current_names(name) => "{printable(name)} has two different current names"
+      :old_and_current(name) => "{printable(name)} is both an old name and a current one"
     }
   }
 }

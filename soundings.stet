@@ -38,7 +38,7 @@ BadFile is Shown {
       :bad_reading(bad) => "{bad}"
     }
 
-    "{@file}, line {@line}: {reason}"
+    "{printable(@file)}, line {@line}: {reason}"
   }
 }
 

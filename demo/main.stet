@@ -2,6 +2,7 @@
 // the earth rises into the middle of a 40 km link.
 
 import grants
+import printf
 import refractivity { KFactor, Season }
 
 const path_km = 40.0
@@ -12,7 +13,7 @@ fn midpath_bulge_m(k: KFactor) -> F64 {
 }
 
 fn print_station(station: Str, profiles: [refractivity.Profile]) {
-  Console.print(station)
+  Console.print(printf.replace_control_chars(station))
   for season in Season.all {
     report = refractivity.summarize(profiles, season)
     Console.print("  {report}")

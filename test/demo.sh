@@ -61,6 +61,13 @@ touch "$work/granted/2024.csv.gz"
 expect_refusal "2024.csv.gz is compressed, so replace it with the unpacked file"
 rm "$work/granted/2024.csv.gz"
 
+# An escape code in a station's name doesn't reach the terminal.
+mkdir "$work/garbled"
+printf 'station,time,height_m,refractivity\nA\033[2JB,2025-01-01T00:00:00Z,10,320\n' >"$work/garbled/a.csv"
+"$work/demo" "$work/garbled" >"$work/out"
+grep -F 'skipped: the sounding from A\x1b[2JB at' "$work/out"
+test "$(grep -c "$(printf '\033')" "$work/out")" = 0
+
 # The two links are hard-linked copies, which lead to different stations.
 mkdir -p "$work/copies/a/.raw" "$work/copies/b/.raw"
 cp demo/soundings/harbor.csv "$work/copies/a/.raw/all.csv"
