@@ -1,5 +1,6 @@
 // These see only what a caller would.
 
+import file_details
 import grants
 import io
 import refractivity { ArchiveError }
@@ -69,4 +70,22 @@ test "a control character is shown as it is in the name of an unreadable file" (
 
   expect "{refractivity.BadEntry.link_to_folder(name)}"
     == "{shown} is a link to a folder, and links to folders aren't followed"
+}
+
+fn expect_folder_to_fail(folder: grants.Readable, message: Str) {
+  expect refractivity.read_archive(folder) fails ArchiveError(error) and "{error}" == message
+  expect refractivity.read_archive_lossy(folder) fails ArchiveError(error) and "{error}" == message
+}
+
+test "a granted folder that doesn't exist is called that" {
+  file_details.make_symlink("gone", "current")
+  place: Path = each("soundigns", "soundigns/2025", "current")
+  message = "can't read the archive: the granted folder doesn't exist"
+  expect_folder_to_fail(grants.readable(place), message)
+  expect_folder_to_fail(grants.readable_files(place, ["a.csv"], 1000), message)
+}
+
+test "a link to nothing in a folder that does exist is still named" {
+  file_details.make_symlink("gone", "a.csv")
+  expect_both_reads_to_fail(`can't read the archive: "a.csv": no such file or folder`)
 }
