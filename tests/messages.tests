@@ -89,3 +89,21 @@ test "a link to nothing in a folder that does exist is still named" {
   file_details.make_symlink("gone", "a.csv")
   expect_both_reads_to_fail(`can't read the archive: "a.csv": no such file or folder`)
 }
+
+test "whatever is wrong with the granted folder, the message calls it that" (
+  reason: system.FsError,
+) {
+  Fs.list_with_stat.answer_next(:failed(reason))
+  fault = if reason is :missing { " doesn't exist" } else { ": {reason}" }
+  expect refractivity.read_archive(grants.fake_folder().readable) fails ArchiveError(error)
+    and "{error}" == "can't read the archive: the granted folder{fault}"
+}
+
+test "a granted folder that's a file, or is closed to the reader, is called that too" {
+  Fs.write_file("soundings/a.csv", "")
+  start = "can't read the archive: the granted folder"
+  expect_folder_to_fail(grants.readable("soundings/a.csv"), "{start}: it isn't a folder")
+
+  file_details.chmod("soundings", 0)
+  expect_folder_to_fail(grants.readable("soundings"), "{start}: access is denied")
+}
