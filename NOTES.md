@@ -35,6 +35,7 @@ None.
 - Only the columns that a file uses have to have names of their own. Every row has to have as many cells as the header.
 - A file that has neither `refractivity` nor enough weather columns is told of both, with every weather column that it lacks.
 - A link to a file counts as that file, under the link's own name. So a file and a link to it each have a record of a sounding, as two copies would. A link that leads out of the folder, to nothing, or to a folder that can't be listed fails the read as unreadable, since there's no telling what's there.
+- If the granted folder doesn't exist, or is a link to nothing, the message is `can't read the archive: the granted folder doesn't exist`. It's called "the granted folder" for any other fault too, as in `the granted folder: access is denied`.
 - A folder with no soundings fails the read. So does a bad or unreadable file, even if the read is lossy. A file with just a header adds nothing, and an empty one is bad.
 - A list of old names is checked before the folder is touched. If it has several faults, the first pair with a blank name or a second current name is reported, and otherwise the first current name that's also an old one.
 - In a message, line separators, marks that change the direction of text, and the bytes of a file's name that aren't UTF-8 are escaped too. A backslash or a quote in a name is escaped only in the message for an unreadable file.

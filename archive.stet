@@ -26,13 +26,20 @@ ArchiveError is Shown {
   fn text(self) -> Text {
     match self {
       :bad_rename(bad) => "can't use the list of old names: {bad}"
-      :unreadable(error) => "can't read the archive: {error}"
+      :unreadable(error) => "can't read the archive: {describe_unreadable(error)}"
       :bad_entry(bad) => "{bad}"
       :bad_file(bad) => "{bad}"
       :bad_sounding(bad) => "{bad}"
       :no_soundings => "the folder has no .csv file with a sounding in it"
     }
   }
+}
+
+// The handle calls its own folder ".", which a user would take for their working folder.
+fn describe_unreadable(error: io.Error) -> Text {
+  if error.path != "." { return "{error}" }
+  if error.reason is :missing { return "the granted folder doesn't exist" }
+  "the granted folder: {error.reason}"
 }
 
 // Returns a name for a message. A character that could break the line or command the terminal gets
