@@ -148,3 +148,109 @@ test "writing a hidden file and a log during a read doesn't fail it" {
   ])
   expect outcome == whole_report
 }
+
+// Each file has a station of its own.
+table File | path: Str {
+  early    | "a/early.csv"
+  top      | "top.csv"
+  linked   | ".store/linked"
+  late     | "z/late.csv"
+}
+
+fn File.version(self, number: Int) -> Text { csv_of("{self}", [("2025-01-01", -number)]) }
+
+fn put_copy(folder: Str, version: Int) {
+  for file in File.all { Fs.write_file("{folder}/{file.path}", file.version(version)) }
+  Fs.write_file("{folder}/z/2024.csv", last_year)
+  Fs.write_file("{folder}/notes.txt", "")
+  file_details.make_symlink(".store/linked", path("{folder}/linked.csv"))
+  file_details.make_symlink("notes.txt", path("{folder}/latest"))
+}
+
+fn put_granted_copy() {
+  put_copy("first", 0)
+  file_details.make_symlink("first", "granted")
+}
+
+// These change only what a read passes over.
+type Chore = write_hidden | write_log | replace_notes | switch_link | remove_link
+
+fn Chore.change(self) -> Change {
+  match self {
+    :write_hidden => :write("granted/a/.2024.csv", last_year)
+    :write_log => :write("granted/log.txt", "done")
+    :replace_notes => :replace("granted/notes.txt", "calm")
+    :switch_link => :link("granted/latest", "top.csv")
+    :remove_link => :remove("granted/latest")
+  }
+}
+
+type Action =
+  | write(File)
+  | cut_short(File)
+  | replace(File)
+  | remove(File)
+  | move_year
+  | switch_copy
+  | chore(Chore)
+
+type Delay = Size where it <= 12
+type Actions = List<(Delay, Action)> where it.size <= 5
+
+test "a read gives the archive as it stood at one moment, or says that it changed" (
+  actions: Actions,
+) {
+  put_granted_copy()
+  var steps = List<Step>(), year_in = "z", other_folder = "a"
+  for index, (delay, action) in actions {
+    version = index + 1
+    change: Change = match action {
+      :write(file) => :write("granted/{file.path}", file.version(version))
+      :cut_short(file) => :write("granted/{file.path}", "station,".repeat(version))
+      :replace(file) => :replace("granted/{file.path}", file.version(version))
+      :remove(file) => :remove("granted/{file.path}")
+      :move_year => {
+        swap(edit year_in, edit other_folder)
+        :move("granted/{other_folder}/2024.csv", "granted/{year_in}/2024.csv")
+      }
+      :switch_copy => {
+        put_copy("copy{version}", version)
+        year_in = "z"
+        other_folder = "a"
+        :link("granted", "copy{version}")
+      }
+      :chore(chore) => chore.change()
+    }
+
+    steps.push(Step { delay, change })
+  }
+
+  var updater = Updater { steps, outcomes: [outcome_of(is_strict: false)] }
+  outcome = with Fs = edit updater { outcome_of(is_strict: false) }
+  expect updater.outcomes.has(outcome) or outcome == changed
+}
+
+type Chores = List<(Delay, Chore)> where it.size <= 5
+
+test "no change to what's passed over makes any difference to a read" (chores: Chores) {
+  put_granted_copy()
+  undisturbed = outcome_of(is_strict: true)
+  expect outcome_during(chores.map(((delay, chore)) => Step { delay, change: chore.change() }))
+    == undisturbed
+}
+
+// A listing takes a/ before z/, so it misses a file that goes from z/ to a/ in between.
+test "a file that keeps moving between two folders isn't missed" {
+  put_granted_copy()
+  undisturbed = outcome_of(is_strict: true)
+  (first, away, back) = (each(0..6), each(1..=2), each(1..=20))
+  var steps = List<Step>()
+  for round in 0..3 {
+    delay = if round == 0 { first } else { back }
+    steps.push(Step { delay, change: :move("granted/z/2024.csv", "granted/a/2024.csv") })
+    steps.push(Step { delay: away, change: :move("granted/a/2024.csv", "granted/z/2024.csv") })
+  }
+
+  outcome = with Fs = Updater { steps } { outcome_of(is_strict: true) }
+  expect outcome == undisturbed or outcome == changed
+}
