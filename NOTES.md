@@ -11,13 +11,14 @@ None.
 5. I'm never told that the beam bends more than the archive says, read to three places. A weather row says its N, to the nearest thousandth. From there on, rounding and percentiles err toward a lower k, which asks for more clearance.
 6. The package reads nothing outside the folder that I gave it.
 7. No k and no duct comes from a sounding that starts more than 100 m from its station's ground, or from interpolating across more than 2,000 m.
-8. Every sounding in the archive is counted once or listed as skipped, or else the read fails. Blanks never make one disappear.
+8. Every sounding that's in the archive throughout a read is counted once or listed as skipped, or else the read fails. Blanks never make one disappear.
 9. A missing value is never taken for a number.
 10. A weather file gives exactly the profiles that it would with each row's N, as I'd get it for that one reading, written in a `refractivity` column.
 11. An old name in my list is never a station in the result, or the station of a skipped sounding.
 12. A station that my list doesn't mention is reported exactly as it is without the list.
 13. A launch under two joined names counts once, and joined names have one ground.
 14. A sounding with two or more whole records never has a k above any of theirs, and never has a k if one of them is ducting.
+15. A read gives what it would for the archive as it stood at one moment, or else fails and says that the archive changed. A change to something that's passed over doesn't fail it. README.md lists the changes that can't be noticed, which are the only exceptions to this and to rule 8.
 
 ## Other rules
 - Only the gradient over the whole lowest kilometer counts. A trapping layer inside it isn't reported if that gradient is above the threshold.
@@ -36,6 +37,7 @@ None.
 - A file that has neither `refractivity` nor enough weather columns is told of both, with every weather column that it lacks.
 - A link to a file counts as that file, under the link's own name. So a file and a link to it each have a record of a sounding, as two copies would. A link that leads out of the folder, to nothing, or to a folder that can't be listed fails the read as unreadable, since there's no telling what's there.
 - If the granted folder doesn't exist, or is a link to nothing, the message is `can't read the archive: the granted folder doesn't exist`. It's called "the granted folder" for any other fault too, as in `the granted folder: access is denied`.
+- Adding, replacing or even touching a CSV file during a read can fail it as changed, though the soundings are the same. The read doesn't try again by itself.
 - A folder with no soundings fails the read. So does a bad or unreadable file, even if the read is lossy. A file with just a header adds nothing, and an empty one is bad.
 - A list of old names is checked before the folder is touched. If it has several faults, the first pair with a blank name or a second current name is reported, and otherwise the first current name that's also an old one.
 - In a message, line separators, marks that change the direction of text, and the bytes of a file's name that aren't UTF-8 are escaped too. A backslash or a quote in a name is escaped only in the message for an unreadable file.

@@ -63,7 +63,18 @@ Heights are from -500 to 60,000 m and refractivities from 0 to 600 N-units, so a
 
 The last line needn't end with a line break, so **a file that's cut off inside its last number can't be detected.** If 360 is cut to 36, it's read as 36, and that sounding may be called ducting. If the whole number is cut off, it's read as a blank.
 
-The levels are held in memory during a read, and so is the text of one file. An archive of 770 MB, with 438,000 soundings, took 2.4 s and 540 MB. One weather file of 815 MB, with 17 million rows, took 5 s and 1.2 GB.
+The levels are held in memory during a read, and so is the text of one file. An archive of 545 MB, with 437,000 soundings, took 3 s and 320 MB. One weather file of 810 MB, with 17 million rows, took 6 s and 1.1 GB.
+
+### Updates during a read
+Either read gives what it would for the archive as it stood at one moment, or else fails with `:changed`, and says that the archive changed during the read. Then read it again. A change to something that's passed over, such as a hidden file or a log, doesn't fail it.
+
+To tell, a read lists the folder again when it's done, and compares each CSV file's name, size, modification time and identity. A file behind a link is read a second time. **These changes can't always be noticed:**
+- A file that's rewritten in place, and keeps its size and its modification time. That happens if the writer puts the time back, as `cp -p` does, writes through a memory mapping, or writes again within a tick of the disk's clock. A tick is a few milliseconds, or 2 s on FAT.
+- A change that's undone before the read ends, such as a link that's switched and then switched back.
+- A file that keeps moving, and is missed every time that the folder is listed. While the folders' own times keep changing, a read lists it up to 20 more times.
+- A change that a network disk's cache hides.
+
+A file that's half written for the whole of a read is taken as it is. So write each one under a hidden name, and rename it into place.
 
 ### Weather files
 A file with no `refractivity` column may have these instead. It needs the first two, and one or both of the others.
@@ -214,10 +225,11 @@ From profiles to a report:
 - A percentile is the highest k that at least the given share of the season's non-ducting profiles reach. There's always one, unless the season has no such profiles.
 
 ## What's checked or only tested
-The compiler checks that the package reaches files only by listing and reading through the handle that it's given. That handle checks on every call that a name or a link stays inside the folder, which is tested on a real disk too.
+The compiler checks that the package reaches files only by listing them, looking up their details and reading them, through the handle that it's given. That handle checks on every call that a name or a link stays inside the folder, which is tested on a real disk too.
 
 These are only tested:
 - **Finding the files,** with hidden names, links, hard-linked copies, and a disk that fails. That includes refusing compressed files and links to folders. Generated names and layouts of links are compared with a plain model.
+- **Noticing an update during a read.** Generated updates are made at any point in a read, which is then compared with an undisturbed read after each step. It's proved only that a read never succeeds without making that check after its last file.
 - **Reading a row:** splitting the CSV text, finding its columns, and each cell's form, limits and rounding. So it's only tested that a good file is accepted, that a quoted cell can't swallow the lines after it, that a cell of spaces is blank, that a dew point is checked in a row that gives no level, and that a bad file's line and column are named.
 - **A read with a list of old names, next to one without.** Generated archives are compared with edited copies that have a file for each name, and with the names' records added together. A station that the list doesn't mention is compared with its report without the list.
 - **The formula for N,** which is worked out in floats. Generated readings are compared with a plain version of it. A generated weather row, with every pattern of blanks, is also compared with a file that has its N.

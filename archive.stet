@@ -17,6 +17,7 @@ BadSounding is Shown {
 pub type ArchiveError =
   | bad_rename(BadRename)
   | unreadable(io.Error)
+  | changed
   | bad_entry(BadEntry)
   | bad_file(BadFile)
   | bad_sounding(BadSounding)
@@ -27,6 +28,7 @@ ArchiveError is Shown {
     match self {
       :bad_rename(bad) => "can't use the list of old names: {bad}"
       :unreadable(error) => "can't read the archive: {describe_unreadable(error)}"
+      :changed => "the archive changed during the read, so read it again"
       :bad_entry(bad) => "{bad}"
       :bad_file(bad) => "{bad}"
       :bad_sounding(bad) => "{bad}"
@@ -60,7 +62,8 @@ fn printable(name: Str) -> Text {
 }
 
 // Reads every .csv file in the folder and below it, apart from those with hidden names. It fails if
-// any file or sounding can't be used, since percentiles of the rest could be too hopeful.
+// any file or sounding can't be used, since percentiles of the rest could be too hopeful. For the
+// same reason, it fails with `:changed` if the files are updated meanwhile.
 //
 // Each of `renames` is an old name and that station's current name, as in ("KJAX", "72206"). The
 // old name's soundings are reported under the current one.
@@ -103,6 +106,7 @@ pub fn read_archive_lossy(folder: grants.Readable, renames: [(Text, Text)] = [])
   claim never uses files except [
     grants.Readable.walk,
     grants.Readable.list,
+    grants.Readable.stat,
     grants.Readable.read_text,
     grants.Readable.read_bytes_at,
   ]
@@ -114,7 +118,10 @@ pub fn read_archive_lossy(folder: grants.Readable, renames: [(Text, Text)] = [])
   }
 
   claim before read_soundings(_, used) { has_just_these(used.by_old_name, renames) }
-  claim if read_soundings failed _ { fails :unreadable(_) | :bad_entry(_) | :bad_file(_) }
+  claim if read_soundings failed _ {
+    fails :unreadable(_) | :changed | :bad_entry(_) | :bad_file(_)
+  }
+
   claim every read_soundings returned soundings {
     if soundings.by_station.is_empty() {
       fails :no_soundings
@@ -162,6 +169,7 @@ pub fn read_archive_lossy(folder: grants.Readable, renames: [(Text, Text)] = [])
   soundings = read_soundings(folder, checked) catch error {
     match error {
       io.Error(cause) => fail ArchiveError.unreadable(cause)
+      Changed(_) => fail ArchiveError.changed
       BadEntry(bad) => fail ArchiveError.bad_entry(bad)
       BadFile(bad) => fail ArchiveError.bad_file(bad)
     }
@@ -177,22 +185,38 @@ fn read_soundings(folder: grants.Readable, renames: Renames) -> Soundings {
   claim if succeeds { gathers_the_records_read(result, Soundings {}, renames) }
   claim if succeeds { result.has_no_old_name(renames) }
   claim if succeeds {
-    any find_csv_files returned files {
-      every file in files { was_added(file) }
+    any list_archive returned listing {
+      every file in listing.files { was_added(file.name) }
     }
   }
 
-  var soundings = Soundings {}
-  files = find_csv_files(folder)
-  for at, file in files {
-    invariant every done in files[..at] { was_added(done) }
+  // Nothing is reported unless the archive was checked after its last file was read.
+  claim if succeeds {
+    check_unchanged returned _ and after read_records returned _ { check_unchanged returned _ }
+  }
+
+  var soundings = Soundings {}, hashes = LinkHashes()
+  listing = list_archive(folder)
+  for at, file in listing.files {
+    invariant every done in listing.files[..at] { was_added(done.name) }
     invariant gathers_the_rows_read(soundings, Soundings {}, renames)
     invariant gathers_the_records_read(soundings, Soundings {}, renames)
 
-    found = read_records(file, folder.read_text(file))
+    found = {
+      text = read_as_listed(folder, file)
+      if file.stat.kind is :link { hashes[file.name] = xxh.xxh64(text) }
+      read_records(file.name, text)
+    } catch error {
+      // A file may be bad only because it's half written.
+      check_unchanged(folder, listing, hashes)
+      fail error
+    }
+
+    proof records_say_what_their_rows_do(found, renames)
     soundings.add_file(found, renames)
   }
 
+  check_unchanged(folder, listing, hashes)
   soundings
 }
 

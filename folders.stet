@@ -1,4 +1,4 @@
-// From the folder that the caller grants to the names of its CSV files.
+// From the folder that the caller grants to a listing of its CSV files.
 
 part of refractivity
 
@@ -18,22 +18,51 @@ BadEntry is Shown {
 
 const compressed_endings: List<Text> = [".csv.gz", ".csv.bz2", ".csv.xz", ".csv.zst", ".csv.zip"]
 
-// Returns the names in order. A link to a file counts as that file, under the link's own name.
-fn find_csv_files(folder: grants.Readable) -> List<Text> {
-  var files = List<Text>()
-  for entry in folder.walk(name => not is_hidden(name)) {
-    if is_hidden(entry.name) or entry.stat.kind is :folder { continue }
-    if entry.stat.kind is :link { check_link_leads_to_file(folder, entry.name) }
+// The CSV files in order of name, and the folders that were searched for them.
+type Listing { files: List<io.Entry> = [], folders: List<io.Stat> = [] }
+
+// An update while the entries are checked could get the wrong one blamed, so a fault in them is
+// looked for afresh.
+fn list_archive(folder: grants.Readable) -> Listing {
+  entries = entries_in_view(folder)
+  check_entries(folder, entries) catch _ { check_entries(folder, entries_in_view(folder)) }
+}
+
+// The first entry is the folder itself.
+fn entries_in_view(folder: grants.Readable) -> List<io.Entry> {
+  stat = folder.stat(".") else fail io.Error { path: ".", reason: :missing }
+  var entries = folder.walk(name => not is_hidden(name))
+  entries.retain(entry => not is_hidden(entry.name))
+  entries.insert(0, io.Entry { name: ".", stat })
+  entries
+}
+
+// A link to a file counts as that file, under the link's own name.
+fn check_entries(folder: grants.Readable, entries: [io.Entry]) -> Listing {
+  var listing = Listing {}
+  for entry in entries {
+    if entry.stat.kind is :folder {
+      listing.folders.push(entry.stat)
+      continue
+    }
+
+    if entry.stat.kind is :link {
+      check_link_leads_to_file(folder, entry.name) catch error {
+        // The link itself may have gone since the walk.
+        if is_as_listed(folder, entry) { fail error }
+        continue
+      }
+    }
 
     lower_name = entry.name.lower_ascii()
     if compressed_endings.any(ending => lower_name.ends_with(ending)) {
       fail BadEntry.compressed(entry.name)
     }
 
-    if lower_name.ends_with(".csv") { files.push(entry.name) }
+    if lower_name.ends_with(".csv") { listing.files.push(entry) }
   }
 
-  files
+  listing
 }
 
 // Such as .git, or the ._name.csv that macOS puts beside a file.

@@ -3,6 +3,10 @@ import system { FakeDisk }
 
 with Fs, Disk, FileInfo, FileControl = FakeDisk.new()
 
+fn find_csv_files(folder: grants.Readable) -> List<Text> {
+  list_archive(folder).files.map(file => file.name)
+}
+
 table Place     | path: Str {
   top           | "."
   plain         | "a"

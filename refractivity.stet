@@ -10,6 +10,7 @@ import grants
 import io
 import time
 import unicode
+import xxh
 
 part bending
 part gradient
@@ -22,4 +23,5 @@ part ground
 part records
 part measure
 part folders
+part updates
 part archive

@@ -477,6 +477,20 @@ spec fn FileRecords.says(
   }
 }
 
+proof fn records_say_what_their_rows_do(found: FileRecords, renames: Renames) {
+  claim every station: Text, launched: Moment {
+    found.says(station, launched, :exists, renames) == any name: Text {
+      renames.current_name(name) == station and found.has_launch(name, launched)
+    }
+  }
+
+  claim every station: Text, launched: Moment, level: Level {
+    found.says(station, launched, :level(level), renames) == any name: Text {
+      renames.current_name(name) == station and found.has(name, launched, level)
+    }
+  }
+}
+
 spec fn Row.is_from(self, station: Str, launched: Moment, renames: Renames) -> Bool {
   renames.current_name(@station) == station and @time == launched
 }

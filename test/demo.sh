@@ -94,7 +94,48 @@ awk 'BEGIN {
 report="8100 used, 300 left out as ducting; k at 99.9% 1.256, 99% 1.256, 90% 1.276, 50% 1.401, 10% 1.554"
 test "$(grep -cF "$report" "$work/out")" = 4
 
-# The same soundings, with a file for each, and a folder for each year.
+# The year is rolled over, or the granted link is switched, while 120 MB of another station is read.
+write_soundings() {
+  echo station,time,height_m,refractivity
+  for sounding; do
+    printf 'A,%sT00:00:00Z,%s\n' "${sounding%=*}" 10,320 "${sounding%=*}" "1010,${sounding#*=}"
+  done
+}
+
+roll_over() {
+  write_soundings 2024-01-01=380 2024-01-02=160 >"$1/.new"
+  mv "$1/.new" "$1/2024.csv"
+  write_soundings 2025-01-01=280 >"$1/.new"
+  mv "$1/.new" "$1/current.csv"
+}
+
+for update in roll switch log; do
+  rm -rf "$work/before" "$work/after" "$work/live"
+  for copy in "$work/before" "$work/after"; do
+    mkdir "$copy"
+    for part in 1 2 3 4; do ln "$work/large/long.csv" "$copy/1975-2023.$part.csv"; done
+    write_soundings 2024-01-01=380 2024-01-02=160 2025-01-01=280 >"$copy/current.csv"
+  done
+
+  roll_over "$work/after"
+  ln -s before "$work/live"
+  "$work/demo" "$work/live" >"$work/during" 2>&1 &
+  sleep 0.1
+  case $update in
+    roll) roll_over "$work/before" ;;
+    switch) ln -s after "$work/next" && mv -T "$work/next" "$work/live" ;;
+    log) echo done | tee "$work/before/.2024.tmp" >"$work/before/log.txt" ;;
+  esac
+
+  if wait $!; then
+    grep -F "Dec-Feb: 2 used, 1 left out as ducting; k at 99.9% 0.723" "$work/during"
+  else
+    test $update != log
+    grep -F "the archive changed during the read" "$work/during"
+  fi
+done
+
+# The fifty years again, with a file for each sounding, and a folder for each year.
 for year in $(seq 1975 2024); do mkdir -p "$work/filed/$year"; done
 awk -F, -v store="$work/filed" '
   NR == 1 { header = $0; next }

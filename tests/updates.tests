@@ -239,6 +239,16 @@ test "no change to what's passed over makes any difference to a read" (chores: C
     == undisturbed
 }
 
+test "if two links lose their files during a read, the one that went first is named" {
+  put_granted_copy()
+  outcome = outcome_during([
+    Step { delay: 1, change: :link("granted/latest", "top.csv") },
+    Step { delay: 0, change: :remove("granted/top.csv") },
+    Step { delay: 0, change: :remove("granted/.store/linked") },
+  ])
+  expect outcome == `can't read the archive: "latest": no such file or folder`
+}
+
 // A listing takes a/ before z/, so it misses a file that goes from z/ to a/ in between.
 test "a file that keeps moving between two folders isn't missed" {
   put_granted_copy()
