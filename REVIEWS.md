@@ -1,4 +1,5 @@
 # Reviews
+Each review describes the code as it was then. The two bugs below, and gap 9, have since been fixed.
 
 ## 2027-01-07, after the ticket on old names
 One bug was found. "(10, 320)" below is a row's height and refractivity.

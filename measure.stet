@@ -77,6 +77,7 @@ fn measure_station(station: Str, by_time: Launches) -> (List<Profile>, List<BadS
       every later in times[at..] { bad.time < later }
     }
 
+    // Each sounding so far is in exactly one of the lists.
     invariant profiles.size + skipped.size == at
 
     sounding = by_time.get(launched) else panic("that's one of the keys")
