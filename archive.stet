@@ -181,8 +181,8 @@ pub fn read_archive_lossy(folder: grants.Readable, renames: [(Text, Text)] = [])
 }
 
 fn read_soundings(folder: grants.Readable, renames: Renames) -> Soundings {
-  claim if succeeds { gathers_the_rows_read(result, Soundings {}, renames) }
-  claim if succeeds { gathers_the_records_read(result, Soundings {}, renames) }
+  claim if succeeds { gathers_the_rows_read(result, renames) }
+  claim if succeeds { gathers_the_records_read(result, renames) }
   claim if succeeds { result.has_no_old_name(renames) }
   claim if succeeds {
     any list_archive returned listing {
@@ -199,8 +199,8 @@ fn read_soundings(folder: grants.Readable, renames: Renames) -> Soundings {
   listing = list_archive(folder)
   for at, file in listing.files {
     invariant every done in listing.files[..at] { was_added(done.name) }
-    invariant gathers_the_rows_read(soundings, Soundings {}, renames)
-    invariant gathers_the_records_read(soundings, Soundings {}, renames)
+    invariant gathers_the_rows_read(soundings, renames)
+    invariant gathers_the_records_read(soundings, renames)
 
     found = {
       text = read_as_listed(folder, file)

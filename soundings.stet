@@ -321,29 +321,25 @@ const exponent_marks = ascii_set("eE")
 
 // The claims above, and those of `read_soundings`, are written in these terms.
 
-// The soundings and their levels are those that were there before, and those of the rows that have
-// been read since. A row makes a sounding whether or not it has a level.
-spec fn gathers_the_rows_read(now: Soundings, earlier: Soundings, renames: Renames) -> Bool {
+// The soundings and their levels are those of the rows that have been read. A row makes a sounding
+// whether or not it has a level.
+spec fn gathers_the_rows_read(soundings: Soundings, renames: Renames) -> Bool {
   has_their_soundings = every station: Text, launched: Moment {
-    now.has(station, launched, :exists)
-      == (earlier.has(station, launched, :exists)
-        or any read_row returned row { row.is_from(station, launched, renames) })
+    soundings.has(station, launched, :exists)
+      == any read_row returned row { row.is_from(station, launched, renames) }
   }
 
   has_their_soundings and every station: Text, launched: Moment, level: Level {
-    now.has(station, launched, :level(level))
-      == (earlier.has(station, launched, :level(level))
-        or any read_row returned row { row.says(station, launched, level, renames) })
+    soundings.has(station, launched, :level(level))
+      == any read_row returned row { row.says(station, launched, level, renames) }
   }
 }
 
-// The records are those that were there before, and those of the files that have been read since.
-spec fn gathers_the_records_read(now: Soundings, earlier: Soundings, renames: Renames) -> Bool {
+// The records are those of the files that have been read.
+spec fn gathers_the_records_read(soundings: Soundings, renames: Renames) -> Bool {
   every station: Text, launched: Moment, record: Record {
-    now.has(station, launched, :record(record))
-      == (earlier.has(station, launched, :record(record)) or any read_records returned found {
-        found.says(station, launched, :record(record), renames)
-      })
+    soundings.has(station, launched, :record(record))
+      == any read_records returned found { found.says(station, launched, :record(record), renames) }
   }
 }
 
