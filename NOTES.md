@@ -4,21 +4,15 @@
 None.
 
 ## Rules that must always hold
-1. Every profile is reported either with a positive, finite k or as ducting, and never both.
-2. A gradient at or past the trapping threshold is always ducting, and no other is.
-3. A season's percentiles come only from that season's profiles that aren't ducting.
-4. A season's report says how many profiles were left out as ducting, and none goes missing or counts twice.
-5. I'm never told that the beam bends more than the archive says, read to three places. A weather row says its N, to the nearest thousandth. From there on, rounding and percentiles err toward a lower k, which asks for more clearance.
-6. The package reads nothing outside the folder that I gave it.
-7. No k and no duct comes from a sounding that starts more than 100 m from its station's ground, or from interpolating across more than 2,000 m.
-8. Every sounding that's in the archive throughout a read is counted once or listed as skipped, or else the read fails. Blanks never make one disappear.
-9. A missing value is never taken for a number.
-10. A weather file gives exactly the profiles that it would with each row's N, as I'd get it for that one reading, written in a `refractivity` column.
-11. An old name in my list is never a station in the result, or the station of a skipped sounding.
-12. A station that my list doesn't mention is reported exactly as it is without the list.
-13. A launch under two joined names counts once, and joined names have one ground.
-14. A sounding with two or more whole records never has a k above any of theirs, and never has a k if one of them is ducting.
-15. A read gives what it would for the archive as it stood at one moment, or else fails and says that the archive changed. A change to something that's passed over doesn't fail it. README.md lists the changes that can't be noticed, which are the only exceptions to this and to rule 8.
+1. A profile is ducting exactly when its gradient is at or past the trapping threshold. Any other has a positive, finite k, and none has both.
+2. A season's percentiles come only from that season's profiles that aren't ducting.
+3. No sounding goes missing or counts twice. A read gives the archive as it stood at one moment, or else fails, and says so if that's because the archive changed. Each of its soundings, even one that's all blanks, is counted once or listed as skipped, and a season's report says how many were left out as ducting. A change to something that's passed over doesn't fail a read. The only exceptions are the changes that can't be noticed, which README.md lists.
+4. I'm never told that the beam bends more than the archive says, read to three places. From there on, rounding and percentiles err toward a lower k, which asks for more clearance. A sounding with two or more whole records never has a k above any of theirs, and never has a k if one of them is ducting.
+5. The package reads nothing outside the folder that I gave it.
+6. No k and no duct comes from a sounding that starts more than 100 m from its station's ground, or from interpolating across more than 2,000 m.
+7. A missing value is never taken for a number.
+8. A weather row says its N, to the nearest thousandth, as I'd get it for that one reading. So a weather file gives exactly the profiles that it would with those in a `refractivity` column.
+9. The names that my list joins are one station, with one ground, and a launch under two of them counts once. An old name is never a station in the result, or the station of a skipped sounding. The list changes no other station's report.
 
 ## Other rules
 - Only the gradient over the whole lowest kilometer counts. A trapping layer inside it isn't reported if that gradient is above the threshold.
