@@ -4,84 +4,68 @@ import system { FakeDisk }
 
 with Fs, Disk, FileInfo, FileControl = FakeDisk.new()
 
-fn put(name: Str, rows: [Str]) {
-  Fs.write_file(name, "station,time,height_m,refractivity\n{rows.join("\n")}")
-}
-
-// A sounding at noon on a day in July 2025.
-fn put_sounding(name: Str, station: Str, day: Int, gradient: Int) {
-  start = "{station},2025-07-{day.zero_pad(2)}T12:00:00Z"
-  put(name, ["{start},0,400", "{start},1000,{400 + gradient}"])
-}
-
-fn read_disk() -> Archive { read_archive(grants.fake_folder().readable) }
-
-fn outline(archive: Archive) -> Text {
-  archive.map((station, profiles) => "{station} {profiles.map(p => p.bending())}").join("; ")
-}
-
 test "every CSV file is read, and the profiles are put in order" {
   put_sounding("1.csv", "B", 1, 0)
   put_sounding("2.CSV", "A", 9, -200)
   put_sounding("old.csv/2025/3.csv", "A", 2, -40)
-  expect outline(read_disk()) == "A [k = 1.341, ducting]; B [k = 1.000]"
+  expect outline(read_strict()) == "A: -40 (k = 1.341), -200 (ducting); B: 0 (k = 1.000)"
 }
 
 test "hidden files and other kinds of file are passed over" {
   put_sounding("a.csv", "A", 1, 0)
   Fs.write_file(each("README.md", "._a.csv", "2025/._a.csv", ".git/a.csv"), "\"")
-  expect outline(read_disk()) == "A [k = 1.000]"
+  expect outline(read_strict()) == "A: 0 (k = 1.000)"
 }
 
 test "a sounding that's in two files counts once" {
   put_sounding("july.csv", "A", 1, 0)
   put_sounding("year.csv", "A", 1, 0)
-  expect outline(read_disk()) == "A [k = 1.000]"
+  expect outline(read_strict()) == "A: 0 (k = 1.000)"
 }
 
 test "two files that disagree about a sounding are refused" {
   put_sounding("july.csv", "A", 1, 0)
   put_sounding("year.csv", "A", 1, -200)
-  expect read_disk() fails ArchiveError(error)
+  expect read_strict() fails ArchiveError(error)
     and "{error}"
-      == "the sounding from A at 2025-07-01T12:00:00.000Z has no gradient: "
-        + "it has two refractivities at 1000 m"
+      == "the sounding from A at 2025-01-01T00:00:00.000Z has no gradient: "
+        + "it has two refractivities at 1010 m"
 }
 
 test "a sounding that stops short fails the read" {
   put_sounding("a.csv", "A", 1, 0)
-  put("b.csv", ["B,2025-07-01T12:00:00Z,0,320", "B,2025-07-01T12:00:00Z,900,290"])
-  expect read_disk() fails :bad_sounding(bad) and bad.station == "B" and bad.flaw == :too_shallow
+  put("b.csv", rows_of("B", [(0, 320), (900, 290)]))
+  expect read_strict() fails :bad_sounding(bad) and bad.station == "B" and bad.flaw == :too_shallow
 }
 
 test "several soundings with no gradient fail the read too, and the first is named" {
   put_sounding("a.csv", "A", 1, 0)
-  put("b.csv", ["C,2025-07-01T12:00:00Z,0,320", "B,2025-07-03T12:00:00Z,0,320"])
-  put("c.csv", ["B,2025-07-02T12:00:00Z,0,320"])
-  expect read_disk() fails ArchiveError(error)
+  put("b.csv", rows_of("C", [(0, 320)]) + rows_of("B", [(0, 320)], "2025-01-03"))
+  put("c.csv", rows_of("B", [(0, 320)], "2025-01-02"))
+  expect read_strict() fails ArchiveError(error)
     and "{error}"
-      == "the sounding from B at 2025-07-02T12:00:00.000Z has no gradient: "
+      == "the sounding from B at 2025-01-02T00:00:00.000Z has no gradient: "
         + "it doesn't reach a kilometer above its lowest level"
 }
 
 test "a bad file is named" {
-  put("2025/a.csv", ["A,2025-07-01T12:00:00Z,0,-9999"])
-  expect read_disk() fails ArchiveError(error)
+  put("2025/a.csv", "A,2025-07-01T12:00:00Z,0,-9999")
+  expect read_strict() fails ArchiveError(error)
     and "{error}" == "2025/a.csv, line 2: refractivity has to be a number from 0 to 600"
 }
 
 test "a file that can't be read fails the read" {
   put_sounding("a.csv", "A", 1, 0)
   Fs.write_file("b.csv", [0xff, 0xfe])
-  expect read_disk() fails :unreadable(error) and error.path == "b.csv"
-  expect read_disk() fails ArchiveError(error)
+  expect read_strict() fails :unreadable(error) and error.path == "b.csv"
+  expect read_strict() fails ArchiveError(error)
     and "{error}" == `can't read the archive: "b.csv": it isn't UTF-8 text`
 }
 
 test "a folder with no soundings is refused" {
-  expect read_disk() fails :no_soundings
-  put("a.csv", [])
-  expect read_disk() fails :no_soundings
+  expect read_strict() fails :no_soundings
+  put("a.csv", "")
+  expect read_strict() fails :no_soundings
   expect "{ArchiveError.no_soundings}" == "the folder has no .csv file with a sounding in it"
 }
 
@@ -89,7 +73,7 @@ test "soundings beside the granted folder aren't read" {
   put_sounding("granted/a.csv", "A", 1, 0)
   put_sounding("granted-too/b.csv", "B", 1, 0)
   put_sounding("c.csv", "C", 1, 0)
-  expect outline(read_archive(grants.readable("granted"))) == "A [k = 1.000]"
+  expect outline(read_archive(grants.readable("granted"))) == "A: 0 (k = 1.000)"
 }
 
 test "a link out of the folder fails the read, and isn't followed" {
@@ -113,15 +97,9 @@ test "a link that leads to nothing fails the read, even a lossy one" {
     each(("gone", :missing), ("a.csv/2024", :not_folder), (link, :invalid))
 
   file_details.make_symlink(target, link)
-  expect read_archive_lossy(grants.fake_folder().readable) fails :unreadable(error)
+  expect read_lossy() fails :unreadable(error)
     and error.path == link.display()
     and error.reason == reason
-}
-
-fn expect_both_reads_to_fail(message: Str) {
-  folder = grants.fake_folder().readable
-  expect read_archive(folder) fails ArchiveError(error) and "{error}" == message
-  expect read_archive_lossy(folder) fails ArchiveError(error) and "{error}" == message
 }
 
 test "soundings behind hard-linked links aren't left out without a word" {
@@ -149,7 +127,7 @@ test "a link to a folder fails the read, unless its name is hidden" {
 
   io.rename("latest", ".latest")
   file_details.make_symlink("2025/a.csv", "b.csv")
-  expect outline(read_disk()) == "A [k = 1.000]"
+  expect outline(read_strict()) == "A: 0 (k = 1.000)"
 }
 
 test "a compressed year fails the read, unless its name is hidden or isn't a CSV file's" {
@@ -159,7 +137,7 @@ test "a compressed year fails the read, unless its name is hidden or isn't a CSV
 
   renamed: Path = each("old/.2024.csv.gz", "old/notes.txt.gz")
   io.rename("old/2024.CSV.gz", renamed)
-  expect outline(read_disk()) == "A [k = 1.000]"
+  expect outline(read_strict()) == "A: 0 (k = 1.000)"
 }
 
 test "the granted folder may itself be reached by a link" {
@@ -167,14 +145,14 @@ test "the granted folder may itself be reached by a link" {
   file_details.make_symlink("a.csv", ".store/2025/b.csv")
   file_details.make_symlink(".store", "current")
   granted: Path = each("current", "current/2025")
-  expect outline(read_archive(grants.readable(granted))) == "A [k = 1.000]"
+  expect outline(read_archive(grants.readable(granted))) == "A: 0 (k = 1.000)"
 }
 
 test "links that stay inside the folder add nothing twice" {
   put_sounding("2025/a.csv", "A", 1, 0)
   file_details.make_symlink("2025/a.csv", "latest.csv")
   file_details.make_symlink("2025/a.csv", "latest.txt")
-  expect outline(read_disk()) == "A [k = 1.000]"
+  expect outline(read_strict()) == "A: 0 (k = 1.000)"
 }
 
 test "a bad link in a subfolder fails the read, unless its name is hidden" {
@@ -195,7 +173,7 @@ test "folders that were copied with hard links are both read, if their links lea
   put_sounding("b/.raw/all.csv", "B", 1, -200)
   file_details.make_symlink(".raw/all.csv", "a/all.csv")
   file_details.make_hard_link("a/all.csv", "b/all.csv")
-  expect outline(read_disk()) == "A [k = 1.000]; B [ducting]"
+  expect outline(read_strict()) == "A: 0 (k = 1.000); B: -200 (ducting)"
 }
 
 test "a handle to some of a folder's files reads just those" {
@@ -223,8 +201,8 @@ test "a failing disk gives a failure or the whole archive, and never a part of i
   put_sounding(".store/2025/c.csv", "A", 3, -40)
   file_details.make_symlink(".store/2025/c.csv", "c.csv")
   simulate(() => {
-    archive = read_disk() catch :unreadable(_) { return }
-    expect outline(archive) == "A [k = 1.000, ducting, k = 1.341]"
+    archive = read_strict() catch :unreadable(_) { return }
+    expect outline(archive) == "A: 0 (k = 1.000), -200 (ducting), -40 (k = 1.341)"
   })
 }
 
@@ -233,7 +211,7 @@ test "a failing disk never gets a link to a folder passed over" {
   put_sounding(".store/b.csv", "A", 2, -200)
   file_details.make_symlink(".store", "current")
   simulate(() => {
-    expect read_disk() fails :unreadable(_) | :bad_entry(:link_to_folder("current"))
+    expect read_strict() fails :unreadable(_) | :bad_entry(:link_to_folder("current"))
   })
 }
 
@@ -241,30 +219,27 @@ test "a lossy read lists the soundings that it goes on without" {
   put_sounding("a.csv", "A", 1, 0)
   put_sounding("b.csv", "A", 2, -40)
   put_sounding("c.csv", "A", 2, -41)
-  put("d.csv", ["B,2025-07-01T12:00:00Z,0,320"])
-  lossy = read_archive_lossy(grants.fake_folder().readable)
-  expect outline(lossy.archive) == "A [k = 1.000]; B []"
+  put("d.csv", rows_of("B", [(0, 320)]))
+  lossy = read_lossy()
+  expect outline(lossy.archive) == "A: 0 (k = 1.000); B: "
   expect lossy.skipped.map(bad => bad.station) == ["A", "B"]
-  expect lossy.skipped.map(bad => bad.flaw) == [:conflict(1000), :too_shallow]
+  expect lossy.skipped.map(bad => bad.flaw) == [:conflict(1010), :too_shallow]
 }
 
 test "a file with no rows adds nothing, but one with no header fails the read" {
-  put("a.csv", [])
+  put("a.csv", "")
   put_sounding("b.csv", "A", 1, 0)
-  expect outline(read_disk()) == "A [k = 1.000]"
+  expect outline(read_strict()) == "A: 0 (k = 1.000)"
 
   Fs.write_file("c.csv", "")
-  expect read_disk() fails :bad_file(bad) and bad.file == "c.csv"
+  expect read_strict() fails :bad_file(bad) and bad.file == "c.csv"
 }
 
 test "a lossy read still refuses a bad file" {
   put_sounding("a.csv", "A", 1, 0)
-  put("b.csv", ["A,2025-07-02T12:00:00Z,0,-9999"])
-  expect read_archive_lossy(grants.fake_folder().readable) fails :bad_file(_)
+  put("b.csv", "A,2025-07-02T12:00:00Z,0,-9999")
+  expect read_lossy() fails :bad_file(_)
 }
-
-// There are few of each, so that rows often belong to the same sounding.
-type Few = Int where 0 <= it <= 2
 
 // A missing height or `is_dry` leaves a cell blank.
 data SampleRow { file: Few, station: Few, day: Few, height: Few?, is_dry: Bool? }
@@ -281,8 +256,8 @@ test "each sounding is reported or skipped once, however its rows are filed" (
     "S{row.station},2025-07-0{row.day + 1}T12:00:00Z,{height},{refractivity}"
   })
 
-  put("together/all.csv", line_of_each.reversed().map(line => line[..]))
-  for index, row in rows { put("apart/{row.file}/{index}.csv", [line_of_each[index]]) }
+  put("together/all.csv", line_of_each.reversed().join("\n"))
+  for index, row in rows { put("apart/{row.file}/{index}.csv", line_of_each[index]) }
   apart = read_archive_lossy(grants.readable("apart"))
   expect apart == read_archive_lossy(grants.readable("together"))
 

@@ -33,13 +33,7 @@ test "whatever the links, each sounding in view counts once, or a link to a fold
   to_folders: Links,
   to_files: Links,
 ) {
-  for place in Place.all {
-    start = "{place.name},2025-07-01T12:00:00Z"
-    Fs.write_file(
-      "{place.path}/all.csv",
-      "station,time,height_m,refractivity\n{start},0,320\n{start},1000,280",
-    )
-  }
+  for place in Place.all { put_sounding("{place.path}/all.csv", place.name, 1, -40) }
 
   ending = each("", ".csv", ".csv.gz")
   var refusals = List<Text>(), stations = Set.of([Place.top, Place.plain])
@@ -59,7 +53,7 @@ test "whatever the links, each sounding in view counts once, or a link to a fold
     if link.at.is_in_view() { stations.add(link.to) }
   }
 
-  found = read_archive_lossy(grants.fake_folder().readable) catch error {
+  found = read_lossy() catch error {
     expect refusals.has("{error}")
     return
   }
@@ -71,7 +65,7 @@ test "whatever the links, each sounding in view counts once, or a link to a fold
 
 test "only a name that ends in .csv is a CSV file, and a dot only hides a name that it starts" {
   for name in ["a.csv.bak", "acsv", "a.tsv", "b.c/d.e.Csv", "b.csv"] { Fs.write_file(name, "") }
-  expect find_csv_files(grants.fake_folder().readable) == ["b.c/d.e.Csv", "b.csv"]
+  expect find_csv_files(whole_disk()) == ["b.c/d.e.Csv", "b.csv"]
 }
 
 type Handling = found | refused | passed_over
@@ -111,24 +105,23 @@ test "a file in view whose name says that it's CSV, packed or not, is found or i
     file_details.make_symlink("/here/.target", system.any_path(path))
   }
 
-  folder = grants.fake_folder().readable
   match if spot.is_in_view() { ending.handling } else { :passed_over } {
-    :found => expect find_csv_files(folder) == [path]
-    :passed_over => expect find_csv_files(folder).is_empty()
-    :refused => expect read_archive_lossy(folder) fails error
+    :found => expect find_csv_files(whole_disk()) == [path]
+    :passed_over => expect find_csv_files(whole_disk()).is_empty()
+    :refused => expect read_lossy() fails error
       and "{error}" == "{path} is compressed, so replace it with the unpacked file"
   }
 }
 
 test "a folder's name may end as a compressed file's does" {
   Fs.write_file("2024.csv.zip/a.csv", "")
-  expect find_csv_files(grants.fake_folder().readable) == ["2024.csv.zip/a.csv"]
+  expect find_csv_files(whole_disk()) == ["2024.csv.zip/a.csv"]
 }
 
 test "files are found in order of their whole names" {
   names: List<Text> = ["a-b.csv", "a.csv", "a/b.csv", "a0.csv"]
   for name in names.reversed() { Fs.write_file(name, "") }
-  expect find_csv_files(grants.fake_folder().readable) == names
+  expect find_csv_files(whole_disk()) == names
 }
 
 test "a link to a file goes by its own name" {
@@ -136,7 +129,7 @@ test "a link to a file goes by its own name" {
   Fs.write_file(".store/b.csv", "")
   file_details.make_symlink(".store/a.txt", "a.csv")
   file_details.make_symlink(".store/b.csv", "b.txt")
-  expect find_csv_files(grants.fake_folder().readable) == ["a.csv"]
+  expect find_csv_files(whole_disk()) == ["a.csv"]
 }
 
 test "a folder that can't be listed fails the search, unless it's hidden" {
@@ -144,34 +137,30 @@ test "a folder that can't be listed fails the search, unless it's hidden" {
   Fs.write_file(".git/b.csv", "")
   Fs.write_file("2025/c.csv", "")
   file_details.chmod(".git", 0)
-  expect find_csv_files(grants.fake_folder().readable) == ["2025/c.csv", "a.csv"]
+  expect find_csv_files(whole_disk()) == ["2025/c.csv", "a.csv"]
 
   file_details.chmod("2025", 0)
-  expect find_csv_files(grants.fake_folder().readable) fails io.Error { reason: :denied, .. }
+  expect find_csv_files(whole_disk()) fails io.Error { reason: :denied, .. }
 }
 
 test "a link to a folder that can't be listed fails the search too" {
   Fs.write_file(".store/a.csv", "")
   file_details.make_symlink(".store", "current")
   file_details.chmod(".store", 0)
-  expect find_csv_files(grants.fake_folder().readable) fails io.Error {
-    path: "current",
-    reason: :denied,
-    ..,
-  }
+  expect find_csv_files(whole_disk()) fails io.Error { path: "current", reason: :denied, .. }
 }
 
 test "a link to another kind of file is passed over, even if that can't be read" {
   Fs.write_file("notes.txt", "")
   file_details.chmod("notes.txt", 0)
   file_details.make_symlink("notes.txt", "latest")
-  expect find_csv_files(grants.fake_folder().readable).is_empty()
+  expect find_csv_files(whole_disk()).is_empty()
 }
 
 test "a link to any file gives the same read as that file would under the link's name" {
   (name, size, mode) = (each("b.csv", "b.zip"), each(0, 100, 5000), each(0o644, 0))
   is_pipe = each(false, true)
-  text = "station,time,height_m,refractivity\nB,2025-07-01T12:00:00Z,0,320" + "\n".repeat(5000)
+  text = "{header}B,2025-07-01T12:00:00Z,0,320" + "\n".repeat(5000)
   for path in [system.any_path("direct/{name}"), system.any_path("linked/.file")] {
     Fs.write_file("{path.display()}", text.first_bytes(size))
     if is_pipe {

@@ -1,5 +1,3 @@
-const header = "station,time,height_m,refractivity\n"
-
 fn soundings_in(text: Str) -> Soundings {
   var soundings = Soundings {}
   soundings.add_file(read_records("a.csv", text), Renames {})
