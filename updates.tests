@@ -1,9 +1,4 @@
-// An archive that's updated while it's read. These see only what a caller would.
-
 import file_details
-import grants
-import io
-import refractivity { Archive }
 import system { At, FakeDisk }
 import tasks
 
@@ -75,18 +70,12 @@ Updater is Fs {
 fn outcome_of(is_strict: Bool) -> Text {
   folder = grants.readable("granted")
   archive: Archive = {
-    if is_strict {
-      refractivity.read_archive(folder)
-    } else {
-      refractivity.read_archive_lossy(folder).archive
-    }
+    if is_strict { read_archive(folder) } else { read_archive_lossy(folder).archive }
   } catch error {
     return "{error}"
   }
 
-  archive
-    .map((name, profiles) => "{name} {refractivity.summarize(profiles, :dec_to_feb)}\n")
-    .join("")
+  archive.map((name, profiles) => "{name} {summarize(profiles, :dec_to_feb)}\n").join("")
 }
 
 fn outcome_during(take steps: List<Step>) -> Text {
@@ -98,11 +87,8 @@ const changed = "the archive changed during the read, so read it again"
 
 // Each sounding is a date and a gradient.
 fn csv_of(station: Str, soundings: [(Str, Int)]) -> Text {
-  rows = soundings.map(((date, gradient)) => {
-    "{station},{date}T00:00:00Z,10,320\n{station},{date}T00:00:00Z,1010,{320 + gradient}\n"
-  })
-
-  "station,time,height_m,refractivity\n{rows.join("")}"
+  rows = soundings.map(((date, gradient)) => rows_of(station, levels_with(gradient), date))
+  "{header}{rows.join("")}"
 }
 
 const history = csv_of("B", [("1975-07-01", -40)])
