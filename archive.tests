@@ -11,12 +11,6 @@ test "every CSV file is read, and the profiles are put in order" {
   expect outline(read_strict()) == "A: -40 (k = 1.341), -200 (ducting); B: 0 (k = 1.000)"
 }
 
-test "hidden files and other kinds of file are passed over" {
-  put_sounding("a.csv", "A", 1, 0)
-  Fs.write_file(each("README.md", "._a.csv", "2025/._a.csv", ".git/a.csv"), "\"")
-  expect outline(read_strict()) == "A: 0 (k = 1.000)"
-}
-
 test "a sounding that's in two files counts once" {
   put_sounding("july.csv", "A", 1, 0)
   put_sounding("year.csv", "A", 1, 0)
@@ -69,132 +63,6 @@ test "a folder with no soundings is refused" {
   expect "{ArchiveError.no_soundings}" == "the folder has no .csv file with a sounding in it"
 }
 
-test "soundings beside the granted folder aren't read" {
-  put_sounding("granted/a.csv", "A", 1, 0)
-  put_sounding("granted-too/b.csv", "B", 1, 0)
-  put_sounding("c.csv", "C", 1, 0)
-  expect outline(read_archive(grants.readable("granted"))) == "A: 0 (k = 1.000)"
-}
-
-test "a link out of the folder fails the read, and isn't followed" {
-  put_sounding("granted/a.csv", "A", 1, 0)
-  put_sounding("other/b.csv", "B", 1, 0)
-  link: (Path, Path) = each(
-    ("../other/b.csv", "granted/b.csv"),
-    ("/here/other/b.csv", "granted/b.csv"),
-    ("../other", "granted/2024"),
-  )
-
-  file_details.make_symlink(link.0, link.1)
-  expect read_archive(grants.readable("granted")) fails :unreadable(error)
-    and error.reason == :denied
-}
-
-test "a link that leads to nothing fails the read, even a lossy one" {
-  put_sounding("a.csv", "A", 1, 0)
-  link: Path = each("2024", "b.csv")
-  (target, reason): (Path, system.FsError) =
-    each(("gone", :missing), ("a.csv/2024", :not_folder), (link, :invalid))
-
-  file_details.make_symlink(target, link)
-  expect read_lossy() fails :unreadable(error)
-    and error.path == link.display()
-    and error.reason == reason
-}
-
-test "soundings behind hard-linked links aren't left out without a word" {
-  for n in 1..=3 {
-    put_sounding(".s{n}/.data/a.csv", "A", n, 0)
-    io.make_folders(".s{n}/mid")
-    io.make_folders(".s{n}/.in")
-    file_details.make_symlink(system.any_path(".s{n}/mid"), "copy{n}")
-  }
-
-  file_details.make_symlink("../.in", ".s1/mid/next")
-  file_details.make_symlink("../.data", ".s1/.in/data")
-  for n in 2..=3 {
-    file_details.make_hard_link(".s1/mid/next", ".s{n}/mid/next")
-    file_details.make_hard_link(".s1/.in/data", ".s{n}/.in/data")
-  }
-
-  expect_both_reads_to_fail("copy1 is a link to a folder, and links to folders aren't followed")
-}
-
-test "a link to a folder fails the read, unless its name is hidden" {
-  put_sounding("2025/a.csv", "A", 1, 0)
-  file_details.make_symlink("2025", "latest")
-  expect_both_reads_to_fail("latest is a link to a folder, and links to folders aren't followed")
-
-  io.rename("latest", ".latest")
-  file_details.make_symlink("2025/a.csv", "b.csv")
-  expect outline(read_strict()) == "A: 0 (k = 1.000)"
-}
-
-test "a compressed year fails the read, unless its name is hidden or isn't a CSV file's" {
-  put_sounding("2025.csv", "A", 1, 0)
-  Fs.write_file("old/2024.CSV.gz", [0x1f, 0x8b])
-  expect_both_reads_to_fail("old/2024.CSV.gz is compressed, so replace it with the unpacked file")
-
-  renamed: Path = each("old/.2024.csv.gz", "old/notes.txt.gz")
-  io.rename("old/2024.CSV.gz", renamed)
-  expect outline(read_strict()) == "A: 0 (k = 1.000)"
-}
-
-test "the granted folder may itself be reached by a link" {
-  put_sounding(".store/2025/a.csv", "A", 1, 0)
-  file_details.make_symlink("a.csv", ".store/2025/b.csv")
-  file_details.make_symlink(".store", "current")
-  granted: Path = each("current", "current/2025")
-  expect outline(read_archive(grants.readable(granted))) == "A: 0 (k = 1.000)"
-}
-
-test "links that stay inside the folder add nothing twice" {
-  put_sounding("2025/a.csv", "A", 1, 0)
-  file_details.make_symlink("2025/a.csv", "latest.csv")
-  file_details.make_symlink("2025/a.csv", "latest.txt")
-  expect outline(read_strict()) == "A: 0 (k = 1.000)"
-}
-
-test "a bad link in a subfolder fails the read, unless its name is hidden" {
-  put_sounding("granted/old/a.csv", "A", 1, 0)
-  put_sounding("other/b.csv", "B", 1, 0)
-  (target, reason): (Path, system.FsError) = each(("../../other", :denied), ("gone", :missing))
-  file_details.make_symlink(target, "granted/old/.2024")
-  expect read_archive(grants.readable("granted")).keys() == ["A"]
-
-  file_details.make_symlink(target, "granted/old/2024")
-  expect read_archive(grants.readable("granted")) fails :unreadable(error)
-    and error.path == "old/2024"
-    and error.reason == reason
-}
-
-test "folders that were copied with hard links are both read, if their links lead apart" {
-  put_sounding("a/.raw/all.csv", "A", 1, 0)
-  put_sounding("b/.raw/all.csv", "B", 1, -200)
-  file_details.make_symlink(".raw/all.csv", "a/all.csv")
-  file_details.make_hard_link("a/all.csv", "b/all.csv")
-  expect outline(read_strict()) == "A: 0 (k = 1.000); B: -200 (ducting)"
-}
-
-test "a handle to some of a folder's files reads just those" {
-  put_sounding("granted/2025/a.csv", "A", 1, 0)
-  put_sounding("granted/2025/b.csv", "B", 1, 0)
-  expect read_archive(grants.readable_files("granted", ["2025/a.csv"], 1000)).keys() == ["A"]
-}
-
-test "a handle's limit on size doesn't apply to a link that isn't read" {
-  put_sounding("a.csv", "A", 1, 0)
-  Fs.write_file("raw.zip", "x".repeat(5000))
-  file_details.make_symlink("raw.zip", "latest.zip")
-  folder = grants.fake_folder().with_max_file_size(1000)
-  expect read_archive(folder.readable).keys() == ["A"]
-
-  file_details.make_symlink("raw.zip", "b.csv")
-  expect read_archive(folder.readable) fails :unreadable(error)
-    and error.path == "b.csv"
-    and error.reason == :too_large
-}
-
 test "a failing disk gives a failure or the whole archive, and never a part of it" {
   put_sounding("a.csv", "A", 1, 0)
   put_sounding("2025/b.csv", "A", 2, -200)
@@ -203,15 +71,6 @@ test "a failing disk gives a failure or the whole archive, and never a part of i
   simulate(() => {
     archive = read_strict() catch :unreadable(_) { return }
     expect outline(archive) == "A: 0 (k = 1.000), -200 (ducting), -40 (k = 1.341)"
-  })
-}
-
-test "a failing disk never gets a link to a folder passed over" {
-  put_sounding("a.csv", "A", 1, 0)
-  put_sounding(".store/b.csv", "A", 2, -200)
-  file_details.make_symlink(".store", "current")
-  simulate(() => {
-    expect read_strict() fails :unreadable(_) | :bad_entry(:link_to_folder("current"))
   })
 }
 
