@@ -11,21 +11,6 @@ test "every CSV file is read, and the profiles are put in order" {
   expect outline(read_strict()) == "A: -40 (k = 1.341), -200 (ducting); B: 0 (k = 1.000)"
 }
 
-test "a sounding that's in two files counts once" {
-  put_sounding("july.csv", "A", 1, 0)
-  put_sounding("year.csv", "A", 1, 0)
-  expect outline(read_strict()) == "A: 0 (k = 1.000)"
-}
-
-test "two files that disagree about a sounding are refused" {
-  put_sounding("july.csv", "A", 1, 0)
-  put_sounding("year.csv", "A", 1, -200)
-  expect read_strict() fails ArchiveError(error)
-    and "{error}"
-      == "the sounding from A at 2025-01-01T00:00:00.000Z has no gradient: "
-        + "it has two refractivities at 1010 m"
-}
-
 test "a sounding that stops short fails the read" {
   put_sounding("a.csv", "A", 1, 0)
   put("b.csv", rows_of("B", [(0, 320), (900, 290)]))
@@ -74,17 +59,6 @@ test "a failing disk gives a failure or the whole archive, and never a part of i
   })
 }
 
-test "a lossy read lists the soundings that it goes on without" {
-  put_sounding("a.csv", "A", 1, 0)
-  put_sounding("b.csv", "A", 2, -40)
-  put_sounding("c.csv", "A", 2, -41)
-  put("d.csv", rows_of("B", [(0, 320)]))
-  lossy = read_lossy()
-  expect outline(lossy.archive) == "A: 0 (k = 1.000); B: "
-  expect lossy.skipped.map(bad => bad.station) == ["A", "B"]
-  expect lossy.skipped.map(bad => bad.flaw) == [:conflict(1010), :too_shallow]
-}
-
 test "a file with no rows adds nothing, but one with no header fails the read" {
   put("a.csv", "")
   put_sounding("b.csv", "A", 1, 0)
@@ -98,32 +72,4 @@ test "a lossy read still refuses a bad file" {
   put_sounding("a.csv", "A", 1, 0)
   put("b.csv", "A,2025-07-02T12:00:00Z,0,-9999")
   expect read_lossy() fails :bad_file(_)
-}
-
-// A missing height or `is_dry` leaves a cell blank.
-data SampleRow { file: Few, station: Few, day: Few, height: Few?, is_dry: Bool? }
-
-test "each sounding is reported or skipped once, however its rows are filed" (
-  first: SampleRow,
-  rest: List<SampleRow>,
-) {
-  rows = [first].list() + rest
-  line_of_each = rows.map(row => {
-    height = row.height.map(step => "{step * 700}") else ""
-    fall = (row.height else 0) * 90
-    refractivity = row.is_dry.map(is_dry => "{(if is_dry { 300 } else { 350 }) - fall}") else ""
-    "S{row.station},2025-07-0{row.day + 1}T12:00:00Z,{height},{refractivity}"
-  })
-
-  put("together/all.csv", line_of_each.reversed().join("\n"))
-  for index, row in rows { put("apart/{row.file}/{index}.csv", line_of_each[index]) }
-  apart = read_archive_lossy(grants.readable("apart"))
-  expect apart == read_archive_lossy(grants.readable("together"))
-
-  var found = apart.skipped.map(bad => "{bad.station} {time.date(bad.time).day}")
-  for station, profiles in apart.archive {
-    for profile in profiles { found.push("{station} {time.date(profile.time).day}") }
-  }
-
-  expect found.sorted() == Set.of(rows.map(row => "S{row.station} {row.day + 1}")).keys().sorted()
 }

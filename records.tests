@@ -18,6 +18,21 @@ const duct_from_5_m: Levels = [(5, 340), (705, 228), (1405, 116)]
 const duct_from_10_m: Levels = [(10, 350), (1010, 190)]
 const ordinary_from_5_m: Levels = [(5, 330), (705, 302), (1405, 274)]
 
+test "a sounding that's in two files counts once" {
+  put_sounding("july.csv", "A", 1, 0)
+  put_sounding("year.csv", "A", 1, 0)
+  expect outline(read_strict()) == "A: 0 (k = 1.000)"
+}
+
+test "two files that disagree about a sounding are refused" {
+  put_sounding("july.csv", "A", 1, 0)
+  put_sounding("year.csv", "A", 1, -200)
+  expect read_strict() fails ArchiveError(error)
+    and "{error}"
+      == "the sounding from A at 2025-01-01T00:00:00.000Z has no gradient: "
+        + "it has two refractivities at 1010 m"
+}
+
 test "a duct that's under two names, or in two files, is still a duct" {
   put("0.csv", rows_of("KJAX", duct_from_5_m) + rows_of("72206", duct_from_10_m))
   expect outline(read_both([("KJAX", "72206")])) == "72206: -160 (ducting)"

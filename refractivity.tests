@@ -19,6 +19,20 @@ fn rows_of(station: Str, levels: Levels, date: Str = "2025-01-01") -> Text {
   levels.map(((height, n)) => "{station},{date}T00:00:00Z,{height},{n}\n").join("")
 }
 
+// The soundings are a day apart, from the start of 2025.
+fn daily_rows(station: Str, soundings: [Levels]) -> Text {
+  var rows = ""
+  for day, levels in soundings {
+    rows.add(rows_of(station, levels, "{time.date(launch_on(day))}"))
+  }
+
+  rows
+}
+
+fn launch_on(day: Int) -> Moment {
+  time.Date { year: 2025, month: 1, day: 1 }.start_of_day() + 24h * day
+}
+
 // Two levels that are a kilometer apart.
 fn levels_with(gradient: Int, start: Height = 10) -> Levels {
   [(start, 320), (start + 1000, Refractivity(320 + gradient))]
@@ -65,4 +79,9 @@ fn outline(archive: Archive) -> Text {
 // Why each sounding was skipped, as in "A 2025-01-01: it has no complete level".
 fn reasons(lossy: LossyArchive) -> List<Text> {
   lossy.skipped.map(bad => "{bad.station} {time.date(bad.time)}: {bad.flaw}")
+}
+
+// A station's k-factors for December to February, lowest first.
+fn k_factors_at(station: Str) -> List<KFactor> {
+  summarize(read_lossy().archive[station], :dec_to_feb).k_factors
 }
