@@ -52,6 +52,12 @@ test "a handle to some of a folder's files reads just those" {
   expect read_archive(grants.readable_files("granted", ["2025/a.csv"], 1000)).keys() == ["A"]
 }
 
+test "a name in such a handle that matches nothing is passed over" {
+  put_sounding("granted/2025.csv", "A", 1, -40)
+  folder = grants.readable_files("granted", ["2025.csv", "gone.csv"], 1000)
+  expect outline(read_archive(folder)) == "A: -40 (k = 1.341)"
+}
+
 test "only a name that ends in .csv is a CSV file, and a dot only hides a name that it starts" {
   for name in ["a.csv.bak", "acsv", "a.tsv", "b.c/d.e.Csv", "b.csv"] { Fs.write_file(name, "") }
   expect listed_files() == ["b.c/d.e.Csv", "b.csv"]

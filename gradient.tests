@@ -8,6 +8,11 @@ test "the top of the kilometer is interpolated between the nearest levels" {
   expect gradient_of([at(0, 320), at(400, 330), at(800, 290), at(1600, 250), at(3000, 0)]) == -40
 }
 
+test "a trapping layer inside the kilometer needn't show as ducting" {
+  // N falls by 500 per km over the first 100 m.
+  expect bending_of(gradient_of([at(10, 380), at(110, 330), at(1010, 300)])) == :k(2.038)
+}
+
 test "levels may be repeated or out of order" {
   expect gradient_of([at(1600, 250), at(800, 290), at(0, 320), at(800, 290)]) == -40
 }

@@ -1,3 +1,4 @@
+import file_details
 import system { FakeDisk }
 
 with Fs, Disk, FileInfo, FileControl = FakeDisk.new()
@@ -48,6 +49,15 @@ test "a sounding takes the lowest k of its whole records" {
   expect outline(read_both()) == "A: -40 (k = 1.341)"
 }
 
+test "a weather file's record is compared with a refractivity file's" {
+  put_columns("weather.csv", with_dew_point, ["12,1013,15,10 1012,900,9,2"])
+  put_records([[(5, 330), (705, 288), (1405, 246)]])
+  expect outline(read_both()) == "A: -47.483 (k = 1.433)"
+
+  put_records([ordinary_from_5_m])
+  expect outline(read_both()) == "A: -40 (k = 1.341)"
+}
+
 test "a sounding has no gradient if only one of its records is ducting" {
   put_records([ordinary_from_5_m, duct_from_10_m])
   message = "the sounding from A at 2025-01-01T00:00:00.000Z has no gradient: "
@@ -56,6 +66,14 @@ test "a sounding has no gradient if only one of its records is ducting" {
   expect read_strict() fails ArchiveError(error) and "{error}" == message
   expect read_lossy().skipped.map(bad => "{bad}") == [message]
   expect read_lossy().archive["A"].is_empty()
+}
+
+test "a record that's right on the threshold agrees with a duct, and one just short of it doesn't" {
+  put_records([[(5, 400), (1005, 200)], [(10, 400), (1010, 243)]])
+  expect outline(read_both()) == "A: -157 (ducting)"
+
+  put_records([[(5, 400), (1005, 200)], [(10, 400), (1010, 243.001)]])
+  expect reasons(read_lossy()) == ["A 2025-01-01: one of its records is ducting, and another isn't"]
 }
 
 test "with fewer than two whole records, all the rows are measured together" {
@@ -79,6 +97,16 @@ test "a record is whole if it starts 100 m from the ground, and no further" {
   expect outline(read_both()) == "A: -36.999 (k = 1.308)"
 }
 
+test "a link to a file, or a copy of it, is a second whole record" {
+  whole = rows_of("A", [(10, 320), (1210, 260)])
+  put("a.csv", whole)
+  put("b.csv", rows_of("A", [(110.001, 310), (1110.001, 280)]))
+  expect outline(read_both()) == "A: -36.999 (k = 1.308)"
+
+  if each(true, false) { file_details.make_symlink("a.csv", "c.csv") } else { put("c.csv", whole) }
+  expect outline(read_both()) == "A: -50 (k = 1.467)"
+}
+
 type Choice = Int where 0 <= it <= 5
 
 // The station's ground is at 100 m, so the first four of these are near it.
@@ -86,7 +114,7 @@ const starts: List<Int> = [100, 0, 95, 200, -1, 201]
 const depths: List<Int> = [1000, 1250, 1500, 1750, 500, 2500]
 const gradients: List<Int> = [-40, -160, -156, -157, 20, -200]
 
-// Two levels.
+// Two levels. There are few files and names, so that flights often share one, or both.
 data Flight { file: Few, name: Few, start: Choice, depth: Choice, gradient: Choice }
 
 type Flights = List<Flight> where it.size <= 3

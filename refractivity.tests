@@ -45,6 +45,20 @@ fn put_sounding(name: Str, station: Str, day: Int, gradient: Int) {
   put(name, rows_of(station, levels_with(gradient), "2025-01-{day.zero_pad(2)}"))
 }
 
+const with_dew_point = "height_m,pressure_hpa,temperature_c,dewpoint_c"
+const with_humidity = "height_m,pressure_hpa,temperature_c,humidity_pct"
+
+// A file with these columns after the station and the time. Each sounding is its rows, with spaces
+// between them and _ for a blank. They're all station A's, and a day apart from the start of 2025.
+fn put_columns(name: Str, columns: Str, soundings: [Str]) {
+  var text = "station,time,{columns}\n"
+  for day, rows in soundings {
+    for row in rows.words() { text.add("A,{launch_on(day)},{row.replace("_", "")}\n") }
+  }
+
+  Fs.write_file(name, text)
+}
+
 // Reading it.
 
 fn whole_disk() -> grants.Readable { copy grants.fake_folder().readable }

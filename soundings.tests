@@ -1,3 +1,7 @@
+import system { FakeDisk }
+
+with Fs, Disk, FileInfo, FileControl = FakeDisk.new()
+
 fn soundings_in(text: Str) -> Soundings {
   var soundings = Soundings {}
   soundings.add_file(read_records("a.csv", text), Renames {})
@@ -45,6 +49,44 @@ test "any kind of space around a cell or a column's name is ignored" {
 test "launches that are a moment apart are different soundings" {
   rows = ["12:00:00", "12:00:00.5", "12:00:01"].map(clock => "A,2025-07-01T{clock}Z,0,320")
   expect soundings_in(header + rows.join("\n")).by_station["A"].size == 3
+}
+
+test "a launch that two files time differently counts twice" {
+  put("a.csv", rows_of("A", levels_with(-40), "2025-03-01"))
+  put("b.csv", "A,2025-02-28T23:02:00Z,10,320\nA,2025-02-28T23:02:00Z,1010,280\n")
+  archive = read_strict()
+  expect outline(archive) == "A: -40 (k = 1.341), -40 (k = 1.341)"
+  expect archive["A"].map(profile => profile.season()) == [:dec_to_feb, :mar_to_may]
+}
+
+test "rows from a balloon's descent count as levels" {
+  ascent: Levels = [(100, 320), (600, 300), (1100, 280), (3000, 220)]
+  put("a.csv", rows_of("A", ascent))
+  expect outline(read_strict()) == "A: -40 (k = 1.341)"
+
+  put("a.csv", rows_of("A", ascent + [(1500, 262), (700, 296), (20, 360)]))
+  expect outline(read_strict()) == "A: -76.8 (k = 1.957)"
+}
+
+test "a wrong unit that's in range is taken as it is" {
+  put_columns("a.csv", with_humidity, ["12,1013,30,90 1012,900,26,10"])
+  expect outline(read_strict()) == "A: -167.656 (ducting)"
+
+  put_columns("a.csv", with_humidity, ["12,1013,30,0.9 1012,900,26,0.1"])
+  expect outline(read_strict()) == "A: -27.264 (k = 1.210)"
+}
+
+test "the last line needs no line break, so a file that's cut off in it is read as it stands" {
+  rows = "A,2025-01-01T00:00:00Z,10,320\nA,2025-01-01T00:00:00Z,1010,280"
+  put("a.csv", rows)
+  expect outline(read_strict()) == "A: -40 (k = 1.341)"
+
+  put("a.csv", rows.trim_suffix("0"))
+  expect outline(read_strict()) == "A: -292 (ducting)"
+
+  put("a.csv", rows.trim_suffix("280"))
+  expect reasons(read_lossy())
+    == ["A 2025-01-01: it doesn't reach a kilometer above its lowest level"]
 }
 
 test "a spreadsheet's export is read, with its extra columns, spaces and line endings" {
