@@ -18,6 +18,7 @@ part seasons
 part percentiles
 part weather
 part renames
+part numbers
 part soundings
 part ground
 part records

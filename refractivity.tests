@@ -69,6 +69,19 @@ fn read_lossy(renames: [(Text, Text)] = []) -> LossyArchive {
   read_archive_lossy(whole_disk(), renames)
 }
 
+// Reads the text of one file, with no disk.
+fn soundings_in(text: Str) -> Soundings {
+  var soundings = Soundings {}
+  soundings.add_file(read_records("a.csv", text), Renames {})
+  soundings
+}
+
+fn levels_in(text: Str) -> List<Level> {
+  soundings_in(text).by_station
+    .values()
+    .flat_map(by_time => by_time.values().flat_map(s => s.levels))
+}
+
 fn expect_both_reads_to_fail(
   message: Str,
   renames: [(Text, Text)] = [],
