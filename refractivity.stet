@@ -19,6 +19,7 @@ part percentiles
 part weather
 part renames
 part numbers
+part columns
 part soundings
 part ground
 part records

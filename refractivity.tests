@@ -47,6 +47,8 @@ fn put_sounding(name: Str, station: Str, day: Int, gradient: Int) {
 
 const with_dew_point = "height_m,pressure_hpa,temperature_c,dewpoint_c"
 const with_humidity = "height_m,pressure_hpa,temperature_c,humidity_pct"
+const with_both = "height_m,pressure_hpa,temperature_c,dewpoint_c,humidity_pct"
+const weather_header = "station,time,{with_both}\n"
 
 // A file with these columns after the station and the time. Each sounding is its rows, with spaces
 // between them and _ for a blank. They're all station A's, and a day apart from the start of 2025.
