@@ -20,6 +20,7 @@ part weather
 part renames
 part numbers
 part columns
+part rows
 part soundings
 part ground
 part records
