@@ -1,3 +1,7 @@
+import system { FakeDisk }
+
+with Fs, Disk, FileInfo, FileControl = FakeDisk.new()
+
 test "each missing column is named" {
   columns: List<Column> = [:station, :time, :height_m, :refractivity]
   missing = each(columns)
@@ -69,4 +73,30 @@ test "a weather file can't repeat a weather column, or lack a common one" {
   missing = each(common_columns)
   expect soundings_in(weather_header.replace(missing.name, "other")) fails BadFile(bad)
     and bad.fault == :missing_column(missing)
+}
+
+test "a file that has a refractivity column ignores its weather columns" {
+  put_columns("a.csv", "height_m,refractivity,pressure_hpa,temperature_c,dewpoint_c", [
+    "12,320,-9999,15,10 500,_,955,12,7 1012,240,900,9,x 1012,_,900,9,2",
+  ])
+  expect outline(read_strict()) == "A: -80 (k = 2.038)"
+
+  put_columns("a.csv", "height_m,dewpoint_c,dewpoint_c,Refractivity", ["12,1,2,320 1012,1,2,240"])
+  expect outline(read_strict()) == "A: -80 (k = 2.038)"
+}
+
+test "a file with no refractivity column is told which weather columns it lacks" {
+  (columns, needs) = each(
+    ("pressure_hpa,dewpoint_c", "temperature_c"),
+    ("temperature_c,humidity_pct", "pressure_hpa"),
+    ("pressure_hpa,temperature_c", "either dewpoint_c or humidity_pct"),
+    ("dewpoint_c,humidity_pct", "pressure_hpa and temperature_c"),
+    ("pressure_hpa", "temperature_c and either dewpoint_c or humidity_pct"),
+    ("n", "pressure_hpa and temperature_c and either dewpoint_c or humidity_pct"),
+  )
+
+  put_columns("a.csv", "height_m,{columns}", [])
+  expect_both_reads_to_fail(
+    "a.csv, line 1: there's no column called refractivity, and working it out needs {needs}"
+  )
 }

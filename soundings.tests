@@ -27,6 +27,15 @@ test "launches that are a moment apart are different soundings" {
   expect soundings_in(header + rows.join("\n")).by_station["A"].size == 3
 }
 
+test "both kinds of file may share a sounding" {
+  put_columns("a.csv", with_dew_point, ["12,1013,15,10 1012,900,9,2"])
+  put_columns("b.csv", "height_m,refractivity", ["12,328.244 1012,280.761 1012,_ 20000,_"])
+  expect outline(read_strict()) == "A: -47.483 (k = 1.433)"
+
+  put_columns("b.csv", "height_m,refractivity", ["12,328.2 1012,280.761 1012,_ 20000,_"])
+  expect reasons(read_lossy()) == ["A 2025-01-01: it has two refractivities at 12 m"]
+}
+
 test "a launch that two files time differently counts twice" {
   put("a.csv", rows_of("A", levels_with(-40), "2025-03-01"))
   put("b.csv", "A,2025-02-28T23:02:00Z,10,320\nA,2025-02-28T23:02:00Z,1010,280\n")

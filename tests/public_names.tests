@@ -52,3 +52,11 @@ test "a caller can build and print each kind of failure" {
 
   expect errors.all(error => "{error}".contains("NAME"))
 }
+
+test "a caller gets the N of one reading, and can check a value's limits first" {
+  reading = Reading { pressure_hpa: 1013.25, temperature_c: 15, moisture: :humidity_pct(50) }
+  expect refractivity.refractivity_of(reading) == 311.370
+
+  mark: refractivity.Hectopascals = -9999
+  expect Pressure.of(mark) is none
+}
