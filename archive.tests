@@ -27,12 +27,6 @@ test "several soundings with no gradient fail the read too, and the first is nam
         + "it doesn't reach a kilometer above its lowest level"
 }
 
-test "a bad file is named" {
-  put("2025/a.csv", "A,2025-07-01T12:00:00Z,0,-9999")
-  expect read_strict() fails ArchiveError(error)
-    and "{error}" == "2025/a.csv, line 2: refractivity has to be a number from 0 to 600"
-}
-
 test "a file that can't be read fails the read" {
   put_sounding("a.csv", "A", 1, 0)
   Fs.write_file("b.csv", [0xff, 0xfe])
@@ -57,15 +51,6 @@ test "a failing disk gives a failure or the whole archive, and never a part of i
     archive = read_strict() catch :unreadable(_) { return }
     expect outline(archive) == "A: 0 (k = 1.000), -200 (ducting), -40 (k = 1.341)"
   })
-}
-
-test "a file with no rows adds nothing, but one with no header fails the read" {
-  put("a.csv", "")
-  put_sounding("b.csv", "A", 1, 0)
-  expect outline(read_strict()) == "A: 0 (k = 1.000)"
-
-  Fs.write_file("c.csv", "")
-  expect read_strict() fails :bad_file(bad) and bad.file == "c.csv"
 }
 
 test "a lossy read still refuses a bad file" {

@@ -21,6 +21,7 @@ part renames
 part numbers
 part columns
 part rows
+part files
 part soundings
 part ground
 part records

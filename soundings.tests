@@ -52,61 +52,3 @@ test "rows from a balloon's descent count as levels" {
   put("a.csv", rows_of("A", ascent + [(1500, 262), (700, 296), (20, 360)]))
   expect outline(read_strict()) == "A: -76.8 (k = 1.957)"
 }
-
-test "the last line needs no line break, so a file that's cut off in it is read as it stands" {
-  rows = "A,2025-01-01T00:00:00Z,10,320\nA,2025-01-01T00:00:00Z,1010,280"
-  put("a.csv", rows)
-  expect outline(read_strict()) == "A: -40 (k = 1.341)"
-
-  put("a.csv", rows.trim_suffix("0"))
-  expect outline(read_strict()) == "A: -292 (ducting)"
-
-  put("a.csv", rows.trim_suffix("280"))
-  expect reasons(read_lossy())
-    == ["A 2025-01-01: it doesn't reach a kilometer above its lowest level"]
-}
-
-test "a spreadsheet's export is read, with its extra columns, spaces and line endings" {
-  text = "\u{feff}Refractivity, note, Time, Station, Height_m\r\n"
-    + "320.5,\"calm, clear\", 2025-07-01 12:00:00Z, A, -12\r\n\r\n"
-
-  expect levels_in(text) == [Level { height: -12, refractivity: 320.5 }]
-}
-
-test "a file has to have every column, in every row" {
-  expect soundings_in("") fails BadFile { fault: :missing_column(:station), .. }
-  expect soundings_in("station,time,height_ft,refractivity") fails BadFile(bad)
-    and "{bad}" == "a.csv, line 1: there's no column called height_m"
-
-  expect soundings_in(header + "A,2025-07-01T12:00:00Z,0") fails BadFile {
-    line: 2,
-    fault: :not_csv(:wrong_cell_count),
-    ..,
-  }
-}
-
-test "a quote that's never closed is refused, and doesn't swallow the rows after it" {
-  row = "A,2025-07-01T12:00:00Z,0,320"
-  text = "station,time,height_m,refractivity,note\n{row},\"calm\n{row},\n"
-  expect soundings_in(text) fails BadFile(bad) and "{bad}" == "a.csv, line 2: a quote isn't closed"
-}
-
-test "a row that isn't CSV is refused at its own line, even after blank ones" {
-  (row, kind): (Str, csv.ErrorKind) =
-    each(("\rA", :bare_cr), ("A\"", :bare_quote), ("\"A", :unclosed_quote))
-  (before, line) = each(("\n\r\n", 3), ("{header}\n\r\n", 4))
-  expect soundings_in("{before}{row}\n") fails BadFile(bad)
-    and bad == BadFile { file: "a.csv", line, fault: :not_csv(kind) }
-}
-
-test "spaces may be inside a cell's quotes, but not outside them" {
-  rest = ",2025-07-01T12:00:00Z,0,320"
-  expect soundings_in(header + `" A "` + rest).by_station.keys() == ["A"]
-
-  (station, kind): (Str, csv.ErrorKind) = each((` "A"`, :bare_quote), (`"A" `, :text_after_quote))
-  expect soundings_in(header + station + rest) fails BadFile(bad) and bad.fault == :not_csv(kind)
-}
-
-test "no text makes the reader panic" (cells: (Text, Text, Text), rest: Text) {
-  _ = soundings_in("{header}{cells.0},2025-07-01T12:00:00Z,{cells.1},{cells.2}\n{rest}") catch _ {}
-}
