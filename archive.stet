@@ -179,49 +179,3 @@ pub fn read_archive_lossy(folder: grants.Readable, renames: [(Text, Text)] = [])
   if soundings.by_station.is_empty() { fail ArchiveError.no_soundings }
   soundings.measure()
 }
-
-fn read_soundings(folder: grants.Readable, renames: Renames) -> Soundings {
-  claim if succeeds { gathers_the_rows_read(result, renames) }
-  claim if succeeds { gathers_the_records_read(result, renames) }
-  claim if succeeds { result.has_no_old_name(renames) }
-  claim if succeeds {
-    any list_archive returned listing {
-      every file in listing.files { was_added(file.name) }
-    }
-  }
-
-  // Nothing is reported unless the archive was checked after its last file was read.
-  claim if succeeds {
-    check_unchanged returned _ and after read_records returned _ { check_unchanged returned _ }
-  }
-
-  var soundings = Soundings {}, hashes = LinkHashes()
-  listing = list_archive(folder)
-  for at, file in listing.files {
-    invariant every done in listing.files[..at] { was_added(done.name) }
-    invariant gathers_the_rows_read(soundings, renames)
-    invariant gathers_the_records_read(soundings, renames)
-
-    found = {
-      text = read_as_listed(folder, file)
-      if file.stat.kind is :link { hashes[file.name] = xxh.xxh64(text) }
-      read_records(file.name, text)
-    } catch error {
-      // A file may be bad only because it's half written.
-      check_unchanged(folder, listing, hashes)
-      fail error
-    }
-
-    proof records_say_what_their_rows_do(found, renames)
-    soundings.add_file(found, renames)
-  }
-
-  check_unchanged(folder, listing, hashes)
-  soundings
-}
-
-spec fn was_added(file: Str) -> Bool {
-  any grants.Readable.read_text(_, name) returned text {
-    name == file and read_records(file: file, text: text) returned _
-  }
-}

@@ -1,9 +1,28 @@
-// From the records of one sounding to its gradient.
+// From a file's rows to its records, and from the records of one sounding to its gradient.
 
 part of refractivity
 
 // The levels of a sounding's rows that are in one file under one name.
 type Record = List<Level>
+
+// One file's records, by the name that the file gives each, and then by its time.
+type FileRecords { by_name: Map<Text, Map<Moment, Record>> = Map() }
+
+fn FileRecords.add(edit self, row: Row) {
+  claim every name: Text, launched: Moment, level: Level {
+    @has(name, launched, level)
+      == ((old self).has(name, launched, level)
+        or (row.station == name and row.time == launched and row.level == level))
+  }
+
+  claim every name: Text, launched: Moment {
+    @has_launch(name, launched)
+      == ((old self).has_launch(name, launched) or (row.station == name and row.time == launched))
+  }
+
+  edit record = @by_name.get_or_insert(row.station, Map()).get_or_insert(row.time, [])
+  if row.level is some(level) { record.push(level) }
+}
 
 // `levels` has those of all its records, and `spans` says where each record's are.
 type Sounding { levels: List<Level> = [], spans: List<Span> = [] }
@@ -78,6 +97,44 @@ fn Sounding.whole_gradients(self, ground: Height?) -> List<Gradient> {
   }
 
   @spans.filter_map(span => some(gradient_near(ground, @record_at(span))) catch _ { none })
+}
+
+// The claims above, and those of `read_records` and `read_soundings`, are written in these terms.
+
+// What a record tells of its sounding: that it exists, that it has a level, or that it has that
+// record.
+spec type Fact = exists | level(Level) | record(Record)
+
+spec fn Fact.is_from(self, record: Record) -> Bool {
+  match self {
+    :exists => true
+    :level(level) => record.has(level)
+    :record(same) => same == record
+  }
+}
+
+spec fn FileRecords.has_launch(self, name: Str, launched: Moment) -> Bool {
+  @by_name.get(name) is some(by_time) and by_time.has(launched)
+}
+
+spec fn FileRecords.has(self, name: Str, launched: Moment, level: Level) -> Bool {
+  @by_name.get(name) is some(by_time)
+    and by_time.get(launched) is some(record)
+    and record.has(level)
+}
+
+spec fn FileRecords.says(
+  self,
+  station: Str,
+  launched: Moment,
+  fact: Fact,
+  renames: Renames,
+) -> Bool {
+  any name, by_time in @by_name {
+    renames.current_name(name) == station
+      and by_time.get(launched) is some(record)
+      and fact.is_from(record)
+  }
 }
 
 spec fn Sounding.has_record(self, record: Record) -> Bool {

@@ -22,9 +22,9 @@ part numbers
 part columns
 part rows
 part files
+part records
 part soundings
 part ground
-part records
 part measure
 part folders
 part updates

@@ -1,4 +1,4 @@
-// From the text of CSV files to the records of each sounding.
+// From a folder's files to each station's soundings.
 
 part of refractivity
 
@@ -12,6 +12,46 @@ type Soundings { by_station: Map<Text, Launches> = Map() }
 // Each of a station's soundings, by its time. One whose rows all have blanks is here too, with no
 // levels.
 type Launches = Map<Moment, Sounding>
+
+fn read_soundings(folder: grants.Readable, renames: Renames) -> Soundings {
+  claim if succeeds { gathers_the_rows_read(result, renames) }
+  claim if succeeds { gathers_the_records_read(result, renames) }
+  claim if succeeds { result.has_no_old_name(renames) }
+  claim if succeeds {
+    any list_archive returned listing {
+      every file in listing.files { was_added(file.name) }
+    }
+  }
+
+  // Nothing is reported unless the archive was checked after its last file was read.
+  claim if succeeds {
+    check_unchanged returned _ and after read_records returned _ { check_unchanged returned _ }
+  }
+
+  var soundings = Soundings {}, hashes = LinkHashes()
+  listing = list_archive(folder)
+  for at, file in listing.files {
+    invariant every done in listing.files[..at] { was_added(done.name) }
+    invariant gathers_the_rows_read(soundings, renames)
+    invariant gathers_the_records_read(soundings, renames)
+
+    found = {
+      text = read_as_listed(folder, file)
+      if file.stat.kind is :link { hashes[file.name] = xxh.xxh64(text) }
+      read_records(file.name, text)
+    } catch error {
+      // A file may be bad only because it's half written.
+      check_unchanged(folder, listing, hashes)
+      fail error
+    }
+
+    proof records_say_what_their_rows_do(found, renames)
+    soundings.add_file(found, renames)
+  }
+
+  check_unchanged(folder, listing, hashes)
+  soundings
+}
 
 fn Soundings.add_file(edit self, found: FileRecords, renames: Renames) {
   claim every station: Text, launched: Moment, fact: Fact {
@@ -59,26 +99,13 @@ fn Soundings.add_records(edit self, current: Str, by_time: Map<Moment, Record>) 
   }
 }
 
-// One file's records, by the name that the file gives each, and then by its time.
-type FileRecords { by_name: Map<Text, Map<Moment, Record>> = Map() }
+// The claims above are written in these terms.
 
-fn FileRecords.add(edit self, row: Row) {
-  claim every name: Text, launched: Moment, level: Level {
-    @has(name, launched, level)
-      == ((old self).has(name, launched, level)
-        or (row.station == name and row.time == launched and row.level == level))
+spec fn was_added(file: Str) -> Bool {
+  any grants.Readable.read_text(_, name) returned text {
+    name == file and read_records(file: file, text: text) returned _
   }
-
-  claim every name: Text, launched: Moment {
-    @has_launch(name, launched)
-      == ((old self).has_launch(name, launched) or (row.station == name and row.time == launched))
-  }
-
-  edit record = @by_name.get_or_insert(row.station, Map()).get_or_insert(row.time, [])
-  if row.level is some(level) { record.push(level) }
 }
-
-// The claims above, and those of `read_soundings`, are written in these terms.
 
 // The soundings and their levels are those of the rows that have been read. A row makes a sounding
 // whether or not it has a level.
@@ -106,18 +133,6 @@ spec fn Soundings.has_no_old_name(self, renames: Renames) -> Bool {
   every station, _ in @by_station { not renames.by_old_name.has(station) }
 }
 
-// What a record tells of its sounding: that it exists, that it has a level, or that it has that
-// record.
-spec type Fact = exists | level(Level) | record(Record)
-
-spec fn Fact.is_from(self, record: Record) -> Bool {
-  match self {
-    :exists => true
-    :level(level) => record.has(level)
-    :record(same) => same == record
-  }
-}
-
 spec fn Soundings.has(self, station: Str, launched: Moment, fact: Fact) -> Bool {
   @by_station.get(station) is some(by_time)
     and by_time.get(launched) is some(sounding)
@@ -126,30 +141,6 @@ spec fn Soundings.has(self, station: Str, launched: Moment, fact: Fact) -> Bool 
       :level(level) => sounding.levels.has(level)
       :record(record) => sounding.has_record(record)
     }
-}
-
-spec fn FileRecords.has_launch(self, name: Str, launched: Moment) -> Bool {
-  @by_name.get(name) is some(by_time) and by_time.has(launched)
-}
-
-spec fn FileRecords.has(self, name: Str, launched: Moment, level: Level) -> Bool {
-  @by_name.get(name) is some(by_time)
-    and by_time.get(launched) is some(record)
-    and record.has(level)
-}
-
-spec fn FileRecords.says(
-  self,
-  station: Str,
-  launched: Moment,
-  fact: Fact,
-  renames: Renames,
-) -> Bool {
-  any name, by_time in @by_name {
-    renames.current_name(name) == station
-      and by_time.get(launched) is some(record)
-      and fact.is_from(record)
-  }
 }
 
 proof fn records_say_what_their_rows_do(found: FileRecords, renames: Renames) {
