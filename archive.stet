@@ -44,23 +44,6 @@ fn describe_unreadable(error: io.Error) -> Text {
   "the granted folder: {error.reason}"
 }
 
-// Returns a name for a message. A character that could break the line or command the terminal gets
-// the escape that an `io.Error` gives it, such as \x1b.
-fn printable(name: Str) -> Text {
-  var shown = ""
-  for char in name.chars {
-    if char.is_unsafe_to_print() {
-      raw: Text = "{char}"
-      quoted: LogLine = "{raw}"
-      shown.add("{quoted}".trim_chars("\""))
-    } else {
-      shown.push_char(char)
-    }
-  }
-
-  shown
-}
-
 // Reads every .csv file in the folder and below it, apart from those with hidden names. It fails if
 // any file or sounding can't be used, since percentiles of the rest could be too hopeful. For the
 // same reason, it fails with `:changed` if the files are updated meanwhile.

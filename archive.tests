@@ -42,6 +42,40 @@ test "a folder with no soundings is refused" {
   expect "{ArchiveError.no_soundings}" == "the folder has no .csv file with a sounding in it"
 }
 
+test "a granted folder that doesn't exist is called that" {
+  file_details.make_symlink("gone", "current")
+  place: Path = each("soundigns", "soundigns/2025", "current")
+  message = "can't read the archive: the granted folder doesn't exist"
+  expect_both_reads_to_fail(message, folder: grants.readable(place))
+  expect_both_reads_to_fail(message, folder: grants.readable_files(place, ["a.csv"], 1000))
+}
+
+test "a link to nothing in a folder that does exist is still named" {
+  file_details.make_symlink("gone", "a.csv")
+  expect_both_reads_to_fail(`can't read the archive: "a.csv": no such file or folder`)
+}
+
+test "whatever is wrong with the granted folder, the message calls it that" (
+  reason: system.FsError,
+) {
+  Fs.list_with_stat.answer_next(:failed(reason))
+  fault = if reason is :missing { " doesn't exist" } else { ": {reason}" }
+  expect read_strict() fails ArchiveError(error)
+    and "{error}" == "can't read the archive: the granted folder{fault}"
+}
+
+test "a granted folder that's a file, or is closed to the reader, is called that too" {
+  Fs.write_file("soundings/a.csv", "")
+  start = "can't read the archive: the granted folder"
+  expect_both_reads_to_fail(
+    "{start}: it isn't a folder",
+    folder: grants.readable("soundings/a.csv"),
+  )
+
+  file_details.chmod("soundings", 0)
+  expect_both_reads_to_fail("{start}: access is denied", folder: grants.readable("soundings"))
+}
+
 test "a failing disk gives a failure or the whole archive, and never a part of it" {
   put_sounding("a.csv", "A", 1, 0)
   put_sounding("2025/b.csv", "A", 2, -200)

@@ -12,6 +12,7 @@ import time
 import unicode
 import xxh
 
+part messages
 part bending
 part gradient
 part seasons
