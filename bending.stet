@@ -5,13 +5,9 @@
 
 part of refractivity
 
-pub type NUnitsPerKm = Decimal(3)
-
 // How fast refractivity changes with height. It's usually negative, at about -40. The range is all
 // that a change in `Refractivity` over one kilometer can be.
 pub type Gradient = NUnitsPerKm where -600 <= it <= 600
-
-pub type Ratio = Decimal(3)
 
 // The effective earth radius, as a multiple of the true one. `F64(k)` makes it a float.
 pub type KFactor = Ratio where it > 0

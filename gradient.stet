@@ -2,9 +2,6 @@
 
 part of refractivity
 
-pub type Meters = Decimal(3)
-pub type NUnits = Decimal(3)
-
 // These ranges hold all that a balloon can measure, from below the Dead Sea to above the highest
 // flight, and from a vacuum to saturated air at 45 °C. They're here to refuse the marks that
 // archives use for a missing value, such as -9999 and 999.9, which would pass for a duct or a very

@@ -2,7 +2,6 @@
 
 part of refractivity
 
-pub type Percent = Decimal(3)
 pub type Share = Percent where 0 < it <= 100
 
 // Returns the highest k that at least `share` percent of the non-ducting profiles reach, or none if

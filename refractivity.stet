@@ -12,6 +12,7 @@ import time
 import unicode
 import xxh
 
+part units
 part messages
 part bending
 part gradient

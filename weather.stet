@@ -2,9 +2,6 @@
 
 part of refractivity
 
-pub type Hectopascals = Decimal(3)
-pub type Celsius = Decimal(3)
-
 pub type Pressure = Hectopascals where 0.1 <= it <= 1100
 pub type Temperature = Celsius where -120 <= it <= 60
 pub type DewPoint = Celsius where -150 <= it <= 60
