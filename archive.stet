@@ -129,7 +129,7 @@ pub fn read_archive_lossy(folder: grants.Readable, renames: [(Text, Text)] = [])
       every station, profiles in result.archive {
         soundings.by_station.get(station) is some(by_time) and every profile in profiles {
           by_time.get(profile.time) is some(sounding)
-            and starts_near_the_ground(sounding.levels, by_time)
+            and starts_near_the_ground(sounding.all_levels(), by_time)
         }
       }
     }
@@ -140,7 +140,7 @@ pub fn read_archive_lossy(folder: grants.Readable, renames: [(Text, Text)] = [])
     every read_soundings returned soundings {
       every station, by_time in soundings.by_station {
         every launched, sounding in by_time {
-          sounding.levels.is_empty() == any bad in result.skipped {
+          sounding.all_levels().is_empty() == any bad in result.skipped {
             bad.station == station and bad.time == launched and bad.flaw is :no_level
           }
         }

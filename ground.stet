@@ -9,18 +9,21 @@ const max_distance_from_ground: Meters = 100
 // have no gradient count too, so long as they have a level. If none does, there's no ground.
 fn ground_of(by_time: Launches) -> Height? {
   claim never panics
-  claim (result is none) == every _, sounding in by_time { sounding.levels.is_empty() }
+  claim (result is none) == every _, sounding in by_time { sounding.all_levels().is_empty() }
   claim if result is some(ground) { is_lower_median(ground.units, starts_of(by_time)) }
   claim every _, sounding in by_time {
-    if result is some(ground) and (start_of(sounding.levels) - ground.units).abs() <= 100_000 {
-      starts_near_the_ground(sounding.levels, by_time)
+    if result is some(ground)
+        and (start_of(sounding.all_levels()) - ground.units).abs() <= 100_000 {
+      starts_near_the_ground(sounding.all_levels(), by_time)
     }
   }
 
-  starts = by_time.filter_map((_, sounding) => lowest_height(sounding.levels))
+  starts = by_time.filter_map((_, sounding) => sounding.start())
   prove starts.map(start => start.units) == starts_of(by_time)
   if starts.is_empty() { return none }
-  lower_median(starts)
+  ground = lower_median(starts)
+  proof near_the_median(ground.units, starts_of(by_time))
+  ground
 }
 
 fn lower_median(heights: [Height]) -> Height {
@@ -62,6 +65,13 @@ fn gradient_near(station_ground: Height?, levels: [Level]) -> Gradient fails Fla
   gradient
 }
 
+fn Sounding.start(self) -> Height? {
+  claim (result is none) == @all_levels().is_empty()
+  claim if result is some(height) { height.units == start_of(@all_levels()) }
+
+  @records.filter_map(record => lowest_height(record)).min()
+}
+
 fn lowest_height(levels: [Level]) -> Height? {
   claim (result is none) == levels.is_empty()
   claim if result is some(height) { height.units == start_of(levels) }
@@ -72,12 +82,23 @@ fn lowest_height(levels: [Level]) -> Height? {
 // The claims above, and those of `read_archive_lossy`, are written in these terms. They count in
 // thousandths of a meter.
 
-// The median of the station's starts is within 100 m of this one: at least half of them are no more
-// than that above it, and fewer than half are further below it.
+// The median of the station's starts is within 100 m of this one.
 spec fn starts_near_the_ground(levels: [Level], by_time: Launches) -> Bool {
-  starts = starts_of(by_time)
-  2 * starts.count(start => start <= start_of(levels) + 100_000) >= starts.size
-    and 2 * starts.count(start => start < start_of(levels) - 100_000) < starts.size
+  is_near_the_median(start_of(levels), starts_of(by_time))
+}
+
+// At least half of them are no more than 100 m above it, and fewer than half are further below it.
+spec fn is_near_the_median(start: Int, starts: [Int]) -> Bool {
+  2 * starts.count(other => other <= start + 100_000) >= starts.size
+    and 2 * starts.count(other => other < start - 100_000) < starts.size
+}
+
+proof fn near_the_median(median: Int, starts: [Int]) {
+  require is_lower_median(median, starts)
+
+  claim every start: Int {
+    if (start - median).abs() <= 100_000 { is_near_the_median(start, starts) }
+  }
 }
 
 spec fn is_lower_median(median: Int, starts: [Int]) -> Bool {
@@ -89,8 +110,16 @@ spec fn is_lower_median(median: Int, starts: [Int]) -> Bool {
 // A sounding with no level has no start.
 spec fn starts_of(by_time: Launches) -> [Int] {
   by_time.filter_map((_, sounding) => {
-    if sounding.levels.is_empty() { none } else { start_of(sounding.levels) }
+    if sounding.all_levels().is_empty() { none } else { start_of(sounding.all_levels()) }
   })
 }
 
-spec fn start_of(levels: [Level]) -> Int { levels.map(level => level.height.units).min() else 0 }
+// The lowest height, or 0 if there's no level. `min` won't take a list as long as a proof's can be.
+spec fn start_of(levels: [Level]) -> Int {
+  claim every level in levels { result <= level.height.units }
+  claim levels.is_empty() or any level in levels { result == level.height.units }
+
+  last = levels.last() else return 0
+  if levels.size == 1 { return last.height.units }
+  min(start_of(levels[..levels.size - 1]), last.height.units)
+}

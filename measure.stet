@@ -134,12 +134,15 @@ spec fn is_profile_from(profile: Profile, by_time: Launches) -> Bool {
   by_time.get(profile.time) is some(sounding)
     and sounding.gradient(ground_of(by_time)) returns gradient
     and gradient == profile.gradient
+    and not sounding.all_levels().is_empty()
+    and starts_near_the_ground(sounding.all_levels(), by_time)
 }
 
 spec fn is_skipped_from(bad: BadSounding, by_time: Launches) -> Bool {
   by_time.get(bad.time) is some(sounding)
     and sounding.gradient(ground_of(by_time)) fails flaw
     and flaw == bad.flaw
+    and (bad.flaw is :no_level) == sounding.all_levels().is_empty()
 }
 
 // None goes missing or counts twice, whatever makes a sounding usable.

@@ -24,28 +24,14 @@ fn FileRecords.add(edit self, row: Row) {
   if row.level is some(level) { record.push(level) }
 }
 
-// `levels` has those of all its records, and `spans` says where each record's are.
-type Sounding { levels: List<Level> = [], spans: List<Span> = [] }
-  claim every span in @spans { span.end <= @levels.size }
+// One launch of a balloon, with a record for each file and name that it's under.
+type Sounding { records: List<Record> = [] }
 
-data Span { start: Size, end: Size } where start <= end
+// The levels of all its records together.
+fn Sounding.levels(self) -> List<Level> {
+  claim result == @all_levels()
 
-fn Sounding.add(edit self, record: Record) {
-  claim @levels == old @levels + record
-  claim @spans.size == old @spans.size + 1
-  claim every other: Record {
-    @has_record(other) == ((old self).has_record(other) or other == record)
-  }
-
-  start = @levels.size
-  @levels.extend(record)
-  @spans.push(Span { start, end: @levels.size })
-}
-
-fn Sounding.record_at(self, span: Span) -> [Level] {
-  require span.end <= @levels.size
-
-  @levels[span.start..span.end]
+  @records.flat_map(record => record)
 }
 
 // Two whole records are two accounts of the same air, and a line from one's lowest level to the
@@ -53,8 +39,8 @@ fn Sounding.record_at(self, span: Span) -> [Level] {
 fn Sounding.gradient(self, ground: Height?) -> Gradient fails Flaw {
   spec own = @whole_gradients(ground)
 
-  claim if gradient_near(ground, @levels) fails flaw { fails same and same == flaw }
-  claim if gradient_near(ground, @levels) returns pooled {
+  claim if gradient_near(ground, @levels()) fails flaw { fails same and same == flaw }
+  claim if gradient_near(ground, @levels()) returns pooled {
     if own.size < 2 {
       succeeds and result == pooled
     } else if own.any(gradient => gradient <= -157) and own.any(gradient => gradient > -157) {
@@ -64,18 +50,24 @@ fn Sounding.gradient(self, ground: Height?) -> Gradient fails Flaw {
     }
   }
 
+  claim (fails :no_level) == (@all_levels().is_empty() or ground is none)
+  claim if succeeds {
+    ground is some(height) and (start_of(@all_levels()) - height.units).abs() <= 100_000
+  }
+
   // Having a launch twice never hides a duct, or asks for less clearance than either account does.
   claim if succeeds and own.size >= 2 and bending_of(result) is :k(k) {
-    every span in @spans {
-      if gradient_near(ground, @record_at(span)) returns gradient {
+    every record in @records {
+      if gradient_near(ground, record) returns gradient {
         bending_of(gradient) is :k(its_k) and k <= its_k
       }
     }
   }
 
-  together = gradient_near(ground, @levels)
-  if @spans.size < 2 { return together }
+  // This is only a shortcut. Most soundings have one record, which needn't be measured twice.
+  if @records is [only] { return gradient_near(ground, only) }
 
+  together = gradient_near(ground, @levels())
   whole = @whole_gradients(ground)
   if whole.size < 2 { return together }
 
@@ -89,17 +81,20 @@ fn Sounding.gradient(self, ground: Height?) -> Gradient fails Flaw {
 
 // A record is whole if it has a gradient by itself, and starts near the ground.
 fn Sounding.whole_gradients(self, ground: Height?) -> List<Gradient> {
-  claim result.size == @spans.count(span => gradient_near(ground, @record_at(span)) succeeds)
+  claim result.size == @records.count(record => gradient_near(ground, record) succeeds)
   claim every gradient: Gradient {
-    result.has(gradient) == any span in @spans {
-      gradient_near(ground, @record_at(span)) returns own and own == gradient
+    result.has(gradient) == any record in @records {
+      gradient_near(ground, record) returns own and own == gradient
     }
   }
 
-  @spans.filter_map(span => some(gradient_near(ground, @record_at(span))) catch _ { none })
+  @records.filter_map(record => some(gradient_near(ground, record)) catch _ { none })
 }
 
 // The claims above, and those of `read_records` and `read_soundings`, are written in these terms.
+
+// Unlike `levels`, this has a value however many there are.
+spec fn Sounding.all_levels(self) -> [Level] { @records.flat_map(record => record) }
 
 // What a record tells of its sounding: that it exists, that it has a level, or that it has that
 // record.
@@ -135,8 +130,4 @@ spec fn FileRecords.says(
       and by_time.get(launched) is some(record)
       and fact.is_from(record)
   }
-}
-
-spec fn Sounding.has_record(self, record: Record) -> Bool {
-  any span in @spans { @record_at(span) == record }
 }

@@ -81,7 +81,7 @@ fn soundings_in(text: Str) -> Soundings {
 fn levels_in(text: Str) -> List<Level> {
   soundings_in(text).by_station
     .values()
-    .flat_map(by_time => by_time.values().flat_map(s => s.levels))
+    .flat_map(by_time => by_time.values().flat_map(s => s.levels()))
 }
 
 fn expect_both_reads_to_fail(

@@ -68,7 +68,7 @@ test "a row with a blank gives no level, but its sounding exists" {
   blank = each("", "  ", "\t\u{a0}", `""`)
   cells = each("0,{blank}", "{blank},320", "{blank},{blank}")
   soundings = soundings_in(header + "A,2025-07-01T12:00:00Z,{cells}")
-  expect soundings.by_station["A"].values().map(sounding => sounding.levels) == [[]]
+  expect soundings.by_station["A"].values().map(sounding => sounding.levels()) == [[]]
 }
 
 test "a row has to be as wide as the header, even if the cells that are used are there" {

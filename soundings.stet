@@ -95,7 +95,10 @@ fn Soundings.add_records(edit self, current: Str, by_time: Map<Moment, Record>) 
             and fact.is_from(done)))
     }
 
-    @by_station.get_or_insert(current, Map()).get_or_insert(launched, Sounding {}).add(record)
+    @by_station
+      .get_or_insert(current, Map())
+      .get_or_insert(launched, Sounding {}).records
+      .push(record)
   }
 }
 
@@ -136,11 +139,7 @@ spec fn Soundings.has_no_old_name(self, renames: Renames) -> Bool {
 spec fn Soundings.has(self, station: Str, launched: Moment, fact: Fact) -> Bool {
   @by_station.get(station) is some(by_time)
     and by_time.get(launched) is some(sounding)
-    and match fact {
-      :exists => true
-      :level(level) => sounding.levels.has(level)
-      :record(record) => sounding.has_record(record)
-    }
+    and (fact is :exists or sounding.records.any(record => fact.is_from(record)))
 }
 
 proof fn records_say_what_their_rows_do(found: FileRecords, renames: Renames) {

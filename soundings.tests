@@ -12,8 +12,9 @@ test "rows are gathered by station and by time, however the time is written" {
       """
   )
 
-  sizes =
-    soundings.by_station.map((station, by_time) => (station, by_time.map((_, s) => s.levels.size)))
+  sizes = soundings.by_station.map(
+    (station, by_time) => (station, by_time.map((_, s) => s.levels().size))
+  )
   expect "{sizes}" == `[("A", [2, 1]), ("B", [1])]`
 }
 
