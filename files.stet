@@ -74,14 +74,10 @@ const line_breaks = ascii_set("\r\n")
 
 // There's a record for each name and time that's in a row, with those rows' levels and no others.
 spec fn has_just_the_rows_read(found: FileRecords) -> Bool {
-  has_their_launches = every name: Text, launched: Moment {
-    found.has_launch(name, launched)
-      == any read_row returned row { row.station == name and row.time == launched }
-  }
-
-  has_their_launches and every name: Text, launched: Moment, level: Level {
-    found.has(name, launched, level) == any read_row returned row {
-      row.station == name and row.time == launched and row.level == level
+  every name: Text, launched: Moment, fact: Fact {
+    if fact.is_about_rows() {
+      found.says(name, launched, fact)
+        == any read_row returned row { row.says(name, launched, fact) }
     }
   }
 }

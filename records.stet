@@ -9,15 +9,11 @@ type Record = List<Level>
 type FileRecords { by_name: Map<Text, Map<Moment, Record>> = Map() }
 
 fn FileRecords.add(edit self, row: Row) {
-  claim every name: Text, launched: Moment, level: Level {
-    @has(name, launched, level)
-      == ((old self).has(name, launched, level)
-        or (row.station == name and row.time == launched and row.level == level))
-  }
-
-  claim every name: Text, launched: Moment {
-    @has_launch(name, launched)
-      == ((old self).has_launch(name, launched) or (row.station == name and row.time == launched))
+  claim every name: Text, launched: Moment, fact: Fact {
+    if fact.is_about_rows() {
+      @says(name, launched, fact)
+        == ((old self).says(name, launched, fact) or row.says(name, launched, fact))
+    }
   }
 
   edit record = @by_name.get_or_insert(row.station, Map()).get_or_insert(row.time, [])
@@ -30,6 +26,9 @@ type Sounding { records: List<Record> = [] }
 // The levels of all its records together.
 fn Sounding.levels(self) -> List<Level> {
   claim result == @all_levels()
+  claim every level: Level {
+    result.has(level) == @records.any(record => record.has(level))
+  }
 
   @records.flat_map(record => record)
 }
@@ -96,9 +95,13 @@ fn Sounding.whole_gradients(self, ground: Height?) -> List<Gradient> {
 // Unlike `levels`, this has a value however many there are.
 spec fn Sounding.all_levels(self) -> [Level] { @records.flat_map(record => record) }
 
-// What a record tells of its sounding: that it exists, that it has a level, or that it has that
-// record.
+// What can be said of the sounding with some name and time: that it exists, that it has this level,
+// or that it has this record. A `Row`, a `FileRecords` and `Soundings` each have a `says`, and each
+// step of a read claims that its result says just what its input did.
 spec type Fact = exists | level(Level) | record(Record)
+
+// It takes a whole file to say what a record is.
+spec fn Fact.is_about_rows(self) -> Bool { self is not :record(_) }
 
 spec fn Fact.is_from(self, record: Record) -> Bool {
   match self {
@@ -108,26 +111,17 @@ spec fn Fact.is_from(self, record: Record) -> Bool {
   }
 }
 
-spec fn FileRecords.has_launch(self, name: Str, launched: Moment) -> Bool {
-  @by_name.get(name) is some(by_time) and by_time.has(launched)
+// A row says that its sounding exists, whether or not it has a level.
+spec fn Row.says(self, name: Str, launched: Moment, fact: Fact) -> Bool {
+  @station == name and @time == launched and match fact {
+    :exists => true
+    :level(level) => @level == level
+    :record(_) => false
+  }
 }
 
-spec fn FileRecords.has(self, name: Str, launched: Moment, level: Level) -> Bool {
+spec fn FileRecords.says(self, name: Str, launched: Moment, fact: Fact) -> Bool {
   @by_name.get(name) is some(by_time)
     and by_time.get(launched) is some(record)
-    and record.has(level)
-}
-
-spec fn FileRecords.says(
-  self,
-  station: Str,
-  launched: Moment,
-  fact: Fact,
-  renames: Renames,
-) -> Bool {
-  any name, by_time in @by_name {
-    renames.current_name(name) == station
-      and by_time.get(launched) is some(record)
-      and fact.is_from(record)
-  }
+    and fact.is_from(record)
 }

@@ -45,7 +45,6 @@ fn read_soundings(folder: grants.Readable, renames: Renames) -> Soundings {
       fail error
     }
 
-    proof records_say_what_their_rows_do(found, renames)
     soundings.add_file(found, renames)
   }
 
@@ -55,20 +54,21 @@ fn read_soundings(folder: grants.Readable, renames: Renames) -> Soundings {
 
 fn Soundings.add_file(edit self, found: FileRecords, renames: Renames) {
   claim every station: Text, launched: Moment, fact: Fact {
-    @has(station, launched, fact)
-      == ((old self).has(station, launched, fact) or found.says(station, launched, fact, renames))
+    @says(station, launched, fact)
+      == ((old self).says(station, launched, fact) or any name: Text {
+        renames.current_name(name) == station and found.says(name, launched, fact)
+      })
   }
 
   claim if (old self).has_no_old_name(renames) { @has_no_old_name(renames) }
 
   for name, by_time in found.by_name {
     invariant every station: Text, launched: Moment, fact: Fact {
-      @has(station, launched, fact)
-        == ((old self).has(station, launched, fact) or any done, records in found.by_name {
+      @says(station, launched, fact)
+        == ((old self).says(station, launched, fact) or any done: Text {
           not _rest.has(done)
             and renames.current_name(done) == station
-            and records.get(launched) is some(record)
-            and fact.is_from(record)
+            and found.says(done, launched, fact)
         })
     }
 
@@ -78,8 +78,8 @@ fn Soundings.add_file(edit self, found: FileRecords, renames: Renames) {
 
 fn Soundings.add_records(edit self, current: Str, by_time: Map<Moment, Record>) {
   claim every station: Text, launched: Moment, fact: Fact {
-    @has(station, launched, fact)
-      == ((old self).has(station, launched, fact)
+    @says(station, launched, fact)
+      == ((old self).says(station, launched, fact)
         or (station == current and by_time.get(launched) is some(record) and fact.is_from(record)))
   }
 
@@ -87,18 +87,16 @@ fn Soundings.add_records(edit self, current: Str, by_time: Map<Moment, Record>) 
 
   for launched, record in by_time {
     invariant every station: Text, at: Moment, fact: Fact {
-      @has(station, at, fact)
-        == ((old self).has(station, at, fact)
+      @says(station, at, fact)
+        == ((old self).says(station, at, fact)
           or (station == current
             and not _rest.has(at)
             and by_time.get(at) is some(done)
             and fact.is_from(done)))
     }
 
-    @by_station
-      .get_or_insert(current, Map())
-      .get_or_insert(launched, Sounding {}).records
-      .push(record)
+    edit sounding = @by_station.get_or_insert(current, Map()).get_or_insert(launched, Sounding {})
+    sounding.records.push(record)
   }
 }
 
@@ -110,25 +108,25 @@ spec fn was_added(file: Str) -> Bool {
   }
 }
 
-// The soundings and their levels are those of the rows that have been read. A row makes a sounding
-// whether or not it has a level.
+// The soundings and their levels are those of the rows that have been read, under current names.
 spec fn gathers_the_rows_read(soundings: Soundings, renames: Renames) -> Bool {
-  has_their_soundings = every station: Text, launched: Moment {
-    soundings.has(station, launched, :exists)
-      == any read_row returned row { row.is_from(station, launched, renames) }
-  }
-
-  has_their_soundings and every station: Text, launched: Moment, level: Level {
-    soundings.has(station, launched, :level(level))
-      == any read_row returned row { row.says(station, launched, level, renames) }
+  every station: Text, launched: Moment, fact: Fact {
+    if fact.is_about_rows() {
+      soundings.says(station, launched, fact) == any read_row returned row {
+        renames.current_name(row.station) == station and row.says(row.station, launched, fact)
+      }
+    }
   }
 }
 
-// The records are those of the files that have been read.
+// Their records are those of the files that have been read.
 spec fn gathers_the_records_read(soundings: Soundings, renames: Renames) -> Bool {
   every station: Text, launched: Moment, record: Record {
-    soundings.has(station, launched, :record(record))
-      == any read_records returned found { found.says(station, launched, :record(record), renames) }
+    soundings.says(station, launched, :record(record)) == any read_records returned found {
+      any name: Text {
+        renames.current_name(name) == station and found.says(name, launched, :record(record))
+      }
+    }
   }
 }
 
@@ -136,30 +134,8 @@ spec fn Soundings.has_no_old_name(self, renames: Renames) -> Bool {
   every station, _ in @by_station { not renames.by_old_name.has(station) }
 }
 
-spec fn Soundings.has(self, station: Str, launched: Moment, fact: Fact) -> Bool {
+spec fn Soundings.says(self, station: Str, launched: Moment, fact: Fact) -> Bool {
   @by_station.get(station) is some(by_time)
     and by_time.get(launched) is some(sounding)
     and (fact is :exists or sounding.records.any(record => fact.is_from(record)))
-}
-
-proof fn records_say_what_their_rows_do(found: FileRecords, renames: Renames) {
-  claim every station: Text, launched: Moment {
-    found.says(station, launched, :exists, renames) == any name: Text {
-      renames.current_name(name) == station and found.has_launch(name, launched)
-    }
-  }
-
-  claim every station: Text, launched: Moment, level: Level {
-    found.says(station, launched, :level(level), renames) == any name: Text {
-      renames.current_name(name) == station and found.has(name, launched, level)
-    }
-  }
-}
-
-spec fn Row.is_from(self, station: Str, launched: Moment, renames: Renames) -> Bool {
-  renames.current_name(@station) == station and @time == launched
-}
-
-spec fn Row.says(self, station: Str, launched: Moment, level: Level, renames: Renames) -> Bool {
-  @is_from(station, launched, renames) and @level == level
 }
