@@ -16,6 +16,14 @@ pub table Column | holds: Str {
 const common_columns: List<Column> = [:station, :time, :height_m]
 const weather_columns: List<Column> = [:pressure_hpa, :temperature_c, :dewpoint_c, :humidity_pct]
 
+// A weather file needs a pressure, a temperature and one of these.
+const moisture_columns: List<Column> = [:dewpoint_c, :humidity_pct]
+
+// Returns the columns that meet the same need as this one, including itself.
+fn choices_for(column: Column) -> List<Column> {
+  if moisture_columns.has(column) { moisture_columns } else { [column] }
+}
+
 // How many cells a file's rows have, and where the cell for each of `Column.all` is. A column has
 // no place if the file lacks it or doesn't use it.
 type Header { width: Size, places: List<Size?> }
@@ -47,21 +55,21 @@ fn read_header(cells: [Text]) -> Header fails Fault {
 }
 
 fn check_weather_columns(header: Header) fails Fault {
-  var lacking = weather_columns.filter(column => header.place_of(column) is none)
+  lacking = weather_columns.filter(column => {
+    choices_for(column).all(choice => header.place_of(choice) is none)
+  })
+
   if lacking == weather_columns { fail Fault.missing_column(:refractivity) }
-
-  // One of these two is enough.
-  if not (lacking.has(:dewpoint_c) and lacking.has(:humidity_pct)) {
-    lacking.retain(column => column is :pressure_hpa | :temperature_c)
-  }
-
   if not lacking.is_empty() { fail Fault.missing_weather(lacking) }
 }
 
 fn describe_lack(columns: [Column]) -> Text {
-  needs = columns.filter(column => column is not :humidity_pct).map(column => {
-    if column is :dewpoint_c { "either dewpoint_c or humidity_pct" } else { "{column.name}" }
-  })
-
+  needs = columns.filter_map(column => describe_need(column))
   "there's no column called refractivity, and working it out needs {needs.join(" and ")}"
+}
+
+// A need that has two choices is described once, for the first of them.
+fn describe_need(column: Column) -> Text? {
+  [first, second] = choices_for(column) else return column.name
+  if column == first { "either {first.name} or {second.name}" } else { none }
 }

@@ -100,3 +100,11 @@ test "a file with no refractivity column is told which weather columns it lacks"
     "a.csv, line 1: there's no column called refractivity, and working it out needs {needs}"
   )
 }
+
+test "a missing choice of columns is listed as both, and one of them is enough" {
+  expect soundings_in("station,time,height_m,temperature_c") fails BadFile(bad)
+    and bad.fault == :missing_weather([:pressure_hpa, :dewpoint_c, :humidity_pct])
+  expect soundings_in("station,time,height_m,{each("dewpoint_c", "humidity_pct")}") fails BadFile(
+    bad
+  ) and bad.fault == :missing_weather([:pressure_hpa, :temperature_c])
+}

@@ -41,6 +41,9 @@ fn lower_median(heights: [Height]) -> Height {
 }
 
 // The ground only decides whether a sounding counts. It's still measured from its own lowest level.
+//
+// A station has no ground if none of its soundings has a level. Each of those still has to be
+// skipped, and it's for the same reason as any other sounding with no level.
 fn gradient_near(station_ground: Height?, levels: [Level]) -> Gradient fails Flaw {
   claim (fails :no_level) == (levels.is_empty() or station_ground is none)
   claim if station_ground is not none and not levels.is_empty() {
@@ -55,8 +58,7 @@ fn gradient_near(station_ground: Height?, levels: [Level]) -> Gradient fails Fla
     }
   }
 
-  start = lowest_height(levels) else fail Flaw.no_level
-  ground = station_ground else fail Flaw.no_level  // None of the station's soundings has one.
+  (some(start), some(ground)) = (lowest_height(levels), station_ground) else fail Flaw.no_level
   gradient = gradient_of(levels)
   if (start - ground).abs() > max_distance_from_ground {
     fail Flaw.off_ground(OffGround { start, ground })
