@@ -66,15 +66,15 @@ pub fn gradient_of(levels: [Level]) -> Gradient fails Flaw uses nothing {
   }
 
   claim if fails :conflict(height) {
-    any ground in levels, below in levels, above in levels {
-      are_the_levels_to_use(levels, ground, below, above)
-        and (height == ground.height or height == below.height or height == above.height)
+    any lowest in levels, below in levels, above in levels {
+      are_the_levels_to_use(levels, lowest, below, above)
+        and (height == lowest.height or height == below.height or height == above.height)
     }
   }
 
   claim if fails :gap(gap) {
-    any ground in levels, below in levels, above in levels {
-      are_the_levels_to_use(levels, ground, below, above)
+    any lowest in levels, below in levels, above in levels {
+      are_the_levels_to_use(levels, lowest, below, above)
         and gap.below == below.height
         and gap.above == above.height
         and above.height.units - below.height.units > 2_000_000
@@ -82,20 +82,20 @@ pub fn gradient_of(levels: [Level]) -> Gradient fails Flaw uses nothing {
   }
 
   claim if succeeds or fails :gap(_) {
-    any ground in levels, below in levels, above in levels {
-      are_the_levels_to_use(levels, ground, below, above)
-        and is_undisputed(levels, ground)
+    any lowest in levels, below in levels, above in levels {
+      are_the_levels_to_use(levels, lowest, below, above)
+        and is_undisputed(levels, lowest)
         and is_undisputed(levels, below)
         and is_undisputed(levels, above)
     }
   }
 
   claim if succeeds {
-    every ground in levels {
+    every lowest in levels {
       every below in levels {
         every above in levels {
-          if are_the_levels_to_use(levels, ground, below, above) {
-            is_gradient_rounded_up(result, ground, below, above)
+          if are_the_levels_to_use(levels, lowest, below, above) {
+            is_gradient_rounded_up(result, lowest, below, above)
           }
         }
       }
@@ -110,29 +110,29 @@ pub fn gradient_of(levels: [Level]) -> Gradient fails Flaw uses nothing {
     }
   }
 
-  ground = levels.min_by(level => level.height) else fail Flaw.too_shallow
-  top = ground.height + kilometer
+  lowest = levels.min_by(level => level.height) else fail Flaw.too_shallow
+  top = lowest.height + kilometer
   above = levels.filter(level => level.height >= top).min_by(level => level.height)
     else fail Flaw.too_shallow
 
   below = levels.filter(level => level.height <= top).max_by(level => level.height)
-    else panic("the ground is below the top")
+    else panic("the lowest level is below the top")
 
   // These three are the levels that the claims say exist.
-  prove levels.has(ground)
+  prove levels.has(lowest)
     and levels.has(below)
     and levels.has(above)
-    and are_the_levels_to_use(levels, ground, below, above)
+    and are_the_levels_to_use(levels, lowest, below, above)
 
   // A conflict at any other height can't change the answer.
-  check_no_conflict(levels, ground)
+  check_no_conflict(levels, lowest)
   check_no_conflict(levels, below)
   check_no_conflict(levels, above)
   if above.height - below.height > max_gap {
     fail Flaw.gap(Gap { below: below.height, above: above.height })
   }
 
-  NUnitsPerKm.units(refractivity_at(top, below, above).units - ground.refractivity.units)
+  NUnitsPerKm.units(refractivity_at(top, below, above).units - lowest.refractivity.units)
 }
 
 fn check_no_conflict(levels: [Level], used: Level) {
@@ -153,6 +153,9 @@ fn refractivity_at(height: Meters, below: Level, above: Level) -> Refractivity {
 
 // Rounding twice, first the gradient and then k, never hides a duct, reports one that isn't there,
 // or gives a k above the exact one.
+//
+// `ground` is the lowest level here, and not the station's ground. It keeps that name because a
+// caller may pass it by label.
 pub proof fn rounding_never_looks_safer(
   levels: [Level],
   ground: Level,
@@ -191,7 +194,8 @@ proof fn bending_of_a_fraction(gradient: Gradient, change: Int, gap: Int) {
   }
 }
 
-// So it makes no difference how the rows are filed, or that files overlap.
+// The order of the levels makes no difference, and nor do repeats. But how an archive's rows are
+// filed can, since that decides which records `Sounding.gradient` compares.
 pub proof fn order_and_repeats_are_ignored(a: [Level], b: [Level]) {
   require every level in a { b.has(level) }
   require every level in b { a.has(level) }
@@ -199,10 +203,10 @@ pub proof fn order_and_repeats_are_ignored(a: [Level], b: [Level]) {
   claim if gradient_of(a) returns gradient { gradient_of(b) returns same and same == gradient }
 
   if gradient_of(a) returns gradient and gradient_of(b) returns other {
-    prove any ground in a, below in a, above in a {
-      are_the_levels_to_use(a, ground, below, above)
-        and is_gradient_rounded_up(gradient, ground, below, above)
-        and is_gradient_rounded_up(other, ground, below, above)
+    prove any lowest in a, below in a, above in a {
+      are_the_levels_to_use(a, lowest, below, above)
+        and is_gradient_rounded_up(gradient, lowest, below, above)
+        and is_gradient_rounded_up(other, lowest, below, above)
     }
   }
 }
@@ -216,11 +220,11 @@ spec fn spans_a_kilometer(levels: [Level]) -> Bool {
   }
 }
 
-// No level is under `ground`, and `below` and `above` are the nearest to a kilometer over it.
-spec fn are_the_levels_to_use(levels: [Level], ground: Level, below: Level, above: Level) -> Bool {
-  top = ground.height.units + 1_000_000
+// No level is under `lowest`, and `below` and `above` are the nearest to a kilometer over it.
+spec fn are_the_levels_to_use(levels: [Level], lowest: Level, below: Level, above: Level) -> Bool {
+  top = lowest.height.units + 1_000_000
   below.height.units <= top <= above.height.units and every level in levels {
-    level.height >= ground.height
+    level.height >= lowest.height
       and (level.height <= below.height or level.height.units > top)
       and (level.height >= above.height or level.height.units < top)
   }
@@ -233,19 +237,19 @@ spec fn is_undisputed(levels: [Level], used: Level) -> Bool {
 // The exact gradient is the fraction `change / gap`.
 spec fn is_gradient_rounded_up(
   gradient: Gradient,
-  ground: Level,
+  lowest: Level,
   below: Level,
   above: Level,
 ) -> Bool {
-  top = ground.height.units + 1_000_000
+  top = lowest.height.units + 1_000_000
   gap = above.height.units - below.height.units
   if gap == 0 {
-    return gradient.units == above.refractivity.units - ground.refractivity.units
+    return gradient.units == above.refractivity.units - lowest.refractivity.units
   }
 
   change = below.refractivity.units * (above.height.units - top)
     + above.refractivity.units * (top - below.height.units)
-    - ground.refractivity.units * gap
+    - lowest.refractivity.units * gap
 
   (gradient.units - 1) * gap < change <= gradient.units * gap
 }

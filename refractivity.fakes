@@ -47,9 +47,9 @@ pub fn fake_csv(station: Str, profiles: [Profile]) -> Text {
   file.write_row(["station", "time", "height_m", "refractivity"])
   for profile in profiles {
     // Centering the change on 300 keeps both levels in range, whatever the gradient.
-    ground = NUnits.units(300_000 - profile.gradient.units / 2)
-    top = ground + NUnits.units(profile.gradient.units)
-    file.write_row([station, "{profile.time}", "20", "{ground}"])
+    lowest = NUnits.units(300_000 - profile.gradient.units / 2)
+    top = lowest + NUnits.units(profile.gradient.units)
+    file.write_row([station, "{profile.time}", "20", "{lowest}"])
     file.write_row([station, "{profile.time}", "1020", "{top}"])
   }
 

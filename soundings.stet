@@ -19,7 +19,7 @@ fn read_soundings(folder: grants.Readable, renames: Renames) -> Soundings {
   claim if succeeds { result.has_no_old_name(renames) }
   claim if succeeds {
     any list_archive returned listing {
-      every file in listing.files { was_added(file.name) }
+      every file in listing.files { was_read(file.name) }
     }
   }
 
@@ -31,7 +31,7 @@ fn read_soundings(folder: grants.Readable, renames: Renames) -> Soundings {
   var soundings = Soundings {}, hashes = LinkHashes()
   listing = list_archive(folder)
   for at, file in listing.files {
-    invariant every done in listing.files[..at] { was_added(done.name) }
+    invariant every done in listing.files[..at] { was_read(done.name) }
     invariant gathers_the_rows_read(soundings, renames)
     invariant gathers_the_records_read(soundings, renames)
 
@@ -102,7 +102,8 @@ fn Soundings.add_records(edit self, current: Str, by_time: Map<Moment, Record>) 
 
 // The claims above are written in these terms.
 
-spec fn was_added(file: Str) -> Bool {
+// The text of the file with this name was read, and turned into records.
+spec fn was_read(file: Str) -> Bool {
   any grants.Readable.read_text(_, name) returned text {
     name == file and read_records(file: file, text: text) returned _
   }

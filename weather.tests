@@ -34,7 +34,7 @@ test "an N that's halfway between two thousandths is rounded up" (quarters: Quar
   expect n.units == (quarters + 2) / 4
 }
 
-// The ticket's formula, as it's written there, with no rounding.
+// The formula of ITU-R P.453, as README.md gives it, with no rounding.
 fn plain_n(reading: Reading) -> F64 {
   p = F64(reading.pressure_hpa)
   t = F64(reading.temperature_c)
