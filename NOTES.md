@@ -15,24 +15,24 @@ None.
 9. The names that my list joins are one station, with one ground, and a launch under two of them counts once. An old name is never a station in the result, or the station of a skipped sounding. The list changes no other station's report.
 
 ## Other rules
-- Only the gradient over the whole lowest kilometer counts. A trapping layer inside it isn't reported if that gradient is above the threshold.
-- Seasons are December to February and so on, with all years pooled.
-- A profile's season goes by its date in UTC. A time has to be in RFC 3339 form, with a `Z` or an offset.
+Cells and columns:
 - A number that's halfway between two thousandths is rounded away from zero. The limits on a cell apply after rounding, and so do those on a dew point's excess and on an N that's worked out.
-- A row with no height isn't complete, so its N isn't worked out, and can't be refused as out of range.
-- The top of the kilometer is interpolated between the nearest levels.
-- A row that's repeated counts once. Two refractivities at one height leave a sounding with no gradient only if that's its lowest level, or a nearest level to the top of the kilometer.
-- If a sounding has no gradient for several reasons, the first of these is given: it has no complete level, it's too shallow, it has two refractivities at one height, it has too wide a gap, it starts off the ground, or only some of its whole records are ducting. Heights in a reason have no trailing zeros.
-- Only a read of an archive says that a sounding has no complete level. To `gradient_of`, an empty list is too shallow.
-- Files and folders whose names start with a dot are passed over. Case doesn't matter in `.csv` or in a column's name, but it does in a station's. Spaces of any kind around a cell's text are ignored. Otherwise, stations are the same only if their names have the same characters, or the caller's list of old names joins them.
-- Spaces outside a cell's quotes, as in `A, "calm, clear"`, make the file bad, since that could be two cells or three.
-- A carriage return by itself inside a quoted cell is a line break. A quote that nothing later in the file closes is reported as not closed.
+- Case doesn't matter in `.csv` or in a column's name, but it does in a station's, in a file or in the list of old names. Spaces of any kind around a name or a cell's text are ignored.
+- Spaces outside a cell's quotes, as in `A, "calm, clear"`, make the file bad, since that could be two cells or three. A carriage return by itself inside the quotes is a line break.
 - Only the columns that a file uses have to have names of their own. Every row has to have as many cells as the header.
 - A file that has neither `refractivity` nor enough weather columns is told of both, with every weather column that it lacks.
-- A link to a file counts as that file, under the link's own name. So a file and a link to it each have a record of a sounding, as two copies would. A link that leads out of the folder, to nothing, or to a folder that can't be listed fails the read as unreadable, since there's no telling what's there.
-- If the granted folder doesn't exist, or is a link to nothing, the message is `can't read the archive: the granted folder doesn't exist`. It's called "the granted folder" for any other fault too, as in `the granted folder: access is denied`.
-- Adding, replacing or even touching a CSV file during a read can fail it as changed, though the soundings are the same. The read doesn't try again by itself.
+
+The folder:
 - A folder with no soundings fails the read. So does a bad or unreadable file, even if the read is lossy. A file with just a header adds nothing, and an empty one is bad.
-- A list of old names is checked before the folder is touched. If it has several faults, the first pair with a blank name or a second current name is reported, and otherwise the first current name that's also an old one.
+- A link to a file counts as that file, under the link's own name. So a file and a link to it each have a record of a sounding, as two copies would. A link that leads out of the folder, to nothing, or to a folder that can't be listed fails the read as unreadable, since there's no telling what's there.
+- Adding, replacing or even touching a CSV file during a read can fail it as changed, though the soundings are the same.
+
+Old names:
+- A current name needn't be in any file. A pair whose old name is in no file does nothing, and one that's repeated counts once.
+- The list is checked before the folder is touched. If it has several faults, the first pair with a blank name or a second current name is reported, and otherwise the first current name that's also an old one.
+
+Results and messages:
+- Stations come in order of current name, and then profiles and skipped soundings in order of time. A strict read fails with the first that a lossy one would skip. A skipped sounding is in no season's counts.
+- Heights in a reason have no trailing zeros.
+- If the granted folder doesn't exist, or is a link to nothing, the message is `can't read the archive: the granted folder doesn't exist`. It's called "the granted folder" for any other fault too, as in `the granted folder: access is denied`.
 - In a message, line separators, marks that change the direction of text, and the bytes of a file's name that aren't UTF-8 are escaped too. A backslash or a quote in a name is escaped only in the message for an unreadable file.
-- Stations come in order of current name, and profiles in order of time. A skipped sounding is in no season's counts.
