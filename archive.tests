@@ -50,11 +50,6 @@ test "a granted folder that doesn't exist is called that" {
   expect_both_reads_to_fail(message, folder: grants.readable_files(place, ["a.csv"], 1000))
 }
 
-test "a link to nothing in a folder that does exist is still named" {
-  file_details.make_symlink("gone", "a.csv")
-  expect_both_reads_to_fail(`can't read the archive: "a.csv": no such file or folder`)
-}
-
 test "whatever is wrong with the granted folder, the message calls it that" (
   reason: system.FsError,
 ) {

@@ -191,10 +191,11 @@ test "a link to any file gives the same read as that file would under the link's
 
   file_details.make_symlink(".file", system.any_path("linked/{name}"))
   limit = each(1000, 1_000_000)
-  expect outcome_of("linked", limit) == outcome_of("direct", limit)
+  expect read_with_limit("linked", limit) == read_with_limit("direct", limit)
 }
 
-fn outcome_of(folder: Path, max_file_size: Int) -> Text {
+// Returns what a lossy read gives, or the failure's message.
+fn read_with_limit(folder: Path, max_file_size: Int) -> Text {
   handle = grants.writable(folder).with_max_file_size(max_file_size)
   found = read_archive_lossy(handle.readable) catch error { return "{error}" }
   "{found}"
@@ -226,6 +227,11 @@ test "a link that leads to nothing fails the read, even a lossy one" {
   expect read_lossy() fails :unreadable(error)
     and error.path == link.display()
     and error.reason == reason
+}
+
+test "a link to nothing in a folder that does exist is still named" {
+  file_details.make_symlink("gone", "a.csv")
+  expect_both_reads_to_fail(`can't read the archive: "a.csv": no such file or folder`)
 }
 
 test "a bad link in a subfolder fails the read, unless its name is hidden" {

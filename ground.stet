@@ -67,6 +67,7 @@ fn gradient_near(station_ground: Height?, levels: [Level]) -> Gradient fails Fla
   gradient
 }
 
+// Joining its records first would copy every level.
 fn Sounding.start(self) -> Height? {
   claim (result is none) == @all_levels().is_empty()
   claim if result is some(height) { height.units == start_of(@all_levels()) }
