@@ -67,12 +67,18 @@ fn gradient_near(station_ground: Height?, levels: [Level]) -> Gradient fails Fla
   gradient
 }
 
-// Joining its records first would copy every level.
+// This goes through the records, since `levels` would copy them all.
 fn Sounding.start(self) -> Height? {
   claim (result is none) == @all_levels().is_empty()
   claim if result is some(height) { height.units == start_of(@all_levels()) }
 
-  @records.filter_map(record => lowest_height(record)).min()
+  var start: Height? = none
+  for record in @records {
+    height = lowest_height(record) else continue
+    start = min(height, start else height)
+  }
+
+  start
 }
 
 fn lowest_height(levels: [Level]) -> Height? {
