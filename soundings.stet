@@ -32,9 +32,9 @@ fn read_soundings(folder: grants.Readable, renames: Renames) -> Soundings {
   listing = list_archive(folder)
   for at, file in listing.files {
     invariant every done in listing.files[..at] { was_read(done.name) }
-
-    // The first two claims hold of the files that are done.
     invariant gathers_the_rows_read(soundings, renames)
+
+    // Each file's records are added before the next one is read.
     invariant gathers_the_records_read(soundings, renames)
 
     found = {
