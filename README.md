@@ -7,7 +7,7 @@ Air bends a beam because its refractivity, N, changes with height. Planners allo
 If G is -157 or steeper, the beam curves at least as much as the earth does, and the air traps it. That's called **ducting**, and no k describes it. So the package counts those soundings separately, and leaves them out of a season's percentiles.
 
 ## Getting a season's report
-Run these commands in this package's folder. They start a project in a temporary folder, add the package to it, and let the package read the files that you hand it. It needs no other grant.
+Run these commands in this package's folder. They start a project in a temporary folder, add the package to it, and let the package read the files that you hand it. It needs no other grant. Adding it can take a minute the first time.
 
 ```sh
 package=$PWD
